@@ -1,0 +1,108 @@
+// Divides a frame into cells and gutters by straight cuts. Only this module makes rectangles, so
+// the exact cover is proved here, whatever the search asks for.
+
+// A side of a frame or of a picture. The limit is PNG's, and lets two sides multiply in an Int.
+pub type Length = Int where 1 <= it <= 0x7fff_ffff
+pub type GutterWidth = Int where 0 <= it <= 0x7fff_ffff
+
+// The area to fill, in pixels. Gutters lie between pictures, and not along the frame's edge.
+pub data Frame { width: Length, height: Length, gutter: GutterWidth = 0 }
+
+// A rectangle in pixels, measured from the frame's top left corner.
+pub data Rect { x: Int, y: Int, width: Int, height: Int }
+
+// A vertical cut puts its two parts side by side, and a horizontal one stacks them.
+pub type Direction = vertical | horizontal
+
+// The strip that one cut leaves between its two parts.
+pub data Gutter { direction: Direction, rect: Rect }
+
+pub type Partition {
+  pub readonly frame: Frame,
+  pub readonly cells: List<Rect>,
+  pub readonly gutters: List<Gutter>,
+}
+  claim covers_exactly(@frame, @cells, @gutters)
+  claim are_visible(@frame, @cells)
+  claim are_even(@frame, @gutters)
+  claim are_spaced(@frame, @cells)
+
+pub spec fn Rect.holds(self, x: Int, y: Int) -> Bool {
+  @x <= x < @x + @width and @y <= y < @y + @height
+}
+
+// Each pixel of the frame is in just one cell or gutter, and no other pixel is in any.
+pub spec fn covers_exactly(frame: Frame, cells: [Rect], gutters: [Gutter]) -> Bool {
+  every x: Int, y: Int {
+    cells.count(cell => cell.holds(x, y)) + gutters.count(gutter => gutter.rect.holds(x, y))
+      == if 0 <= x < frame.width and 0 <= y < frame.height { 1 } else { 0 }
+  }
+}
+
+// Each cell has at least one pixel, and lies in the frame.
+pub spec fn are_visible(frame: Frame, cells: [Rect]) -> Bool {
+  every cell in cells {
+    0 <= cell.x < cell.x + cell.width <= frame.width
+      and 0 <= cell.y < cell.y + cell.height <= frame.height
+  }
+}
+
+// Each gutter is as thick as the frame says.
+pub spec fn are_even(frame: Frame, gutters: [Gutter]) -> Bool {
+  every gutter in gutters {
+    frame.gutter
+      == if gutter.direction is :vertical { gutter.rect.width } else { gutter.rect.height }
+  }
+}
+
+// No two cells are closer than a gutter's width, even at their corners.
+pub spec fn are_spaced(frame: Frame, cells: [Rect]) -> Bool {
+  every i in 0..cells.size, j in 0..cells.size {
+    i == j or are_apart(cells[i], cells[j], frame.gutter)
+  }
+}
+
+spec fn are_apart(a: Rect, b: Rect, gap: Int) -> Bool {
+  a.x + a.width + gap <= b.x
+    or b.x + b.width + gap <= a.x
+    or a.y + a.height + gap <= b.y
+    or b.y + b.height + gap <= a.y
+}
+
+// Returns the length of the side that a cut in this direction divides.
+pub fn Rect.span(self, direction: Direction) -> Int {
+  match direction {
+    :vertical => @width
+    :horizontal => @height
+  }
+}
+
+// Returns the part of a rectangle that's `span` long, and begins `offset` along the divided side.
+fn Rect.strip(self, direction: Direction, offset: Int, span: Int) -> Rect {
+  match direction {
+    :vertical => Rect { ..self, x: @x + offset, width: span }
+    :horizontal => Rect { ..self, y: @y + offset, height: span }
+  }
+}
+
+// Returns the whole frame as one cell.
+pub fn Partition.new(frame: Frame) -> Partition {
+  claim result.frame == frame and result.cells.size == 1
+
+  whole = Rect { x: 0, y: 0, width: frame.width, height: frame.height }
+  Partition { frame, cells: [whole], gutters: [] }
+}
+
+// Cuts a cell in two. It keeps its first `span` pixels, and what's beyond the gutter becomes the
+// last cell.
+pub fn Partition.cut(edit self, cell: Size, direction: Direction, span: Int) {
+  require cell < @cells.size
+  require 1 <= span < @cells[cell].span(direction) - @frame.gutter
+  claim @frame == old @frame and @cells.size == old @cells.size + 1
+
+  whole = @cells[cell]
+  beyond = span + @frame.gutter
+  @cells[cell] = whole.strip(direction, 0, span)
+  @gutters.push(Gutter { direction, rect: whole.strip(direction, span, @frame.gutter) })
+  @cells.push(whole.strip(direction, beyond, whole.span(direction) - beyond))
+}
