@@ -1,0 +1,79 @@
+// Pictures, and what each loses when it fills a rectangle.
+
+import ./partition { Length }
+
+// Only the ratios matter: a picture of importance 3 should get three times the area of one of 1.
+pub type Importance = Int where it >= 1
+pub type Percent = Int where 0 <= it <= 100
+
+// The width and height give proportions, so 3 by 2 means the same as 6000 by 4000.
+pub data Picture {
+  width: Length,
+  height: Length,
+  importance: Importance = 1,
+
+  // The most of the picture's area that may be cropped away.
+  max_crop_percent: Percent = 20,
+}
+
+// The edges that a picture is trimmed at.
+pub type Trim = nothing | left_and_right | top_and_bottom
+
+// A picture keeps exactly `kept / whole` of its trimmed side, and so of its area.
+pub data Crop { trim: Trim, kept: Int, whole: Int } where 1 <= kept <= whole
+
+// A part of a picture, in fractions of the picture's width and height.
+pub data Window { x: F64, y: F64, width: F64, height: F64 }
+
+// True if the part that the crop keeps has the proportions of `width` by `height`.
+pub spec fn fills_unstretched(picture: Picture, crop: Crop, width: Int, height: Int) -> Bool {
+  match crop.trim {
+    :nothing => crop.kept == crop.whole and picture.width * height == picture.height * width
+    :left_and_right => picture.width * crop.kept * height == picture.height * crop.whole * width
+    :top_and_bottom => picture.width * crop.whole * height == picture.height * crop.kept * width
+  }
+}
+
+// True if the share that's cropped away is no more than the picture's limit.
+pub spec fn respects_limit(picture: Picture, crop: Crop) -> Bool {
+  100 * (crop.whole - crop.kept) <= picture.max_crop_percent * crop.whole
+}
+
+// Returns the least cropping that lets the picture fill a rectangle.
+pub fn Picture.crop_to(self, width: Length, height: Length) -> Crop {
+  claim fills_unstretched(self, result, width, height)
+
+  // These are the two widths, once both are scaled to the same height.
+  own = @width * height
+  wanted = width * @height
+  if own > wanted {
+    return Crop { trim: :left_and_right, kept: wanted, whole: own }
+  }
+
+  if own < wanted {
+    return Crop { trim: :top_and_bottom, kept: own, whole: wanted }
+  }
+
+  Crop { trim: :nothing, kept: 1, whole: 1 }
+}
+
+// This is worked out in whole numbers, so that no rounding can let a crop past the limit.
+pub fn Picture.allows(self, crop: Crop) -> Bool {
+  claim result == respects_limit(self, crop)
+
+  100 * i128(crop.whole - crop.kept) <= i128(@max_crop_percent) * i128(crop.whole)
+}
+
+// Returns the share of the picture's area that's cropped away, from 0 to 1.
+pub fn Crop.lost(self) -> F64 { F64(@whole - @kept) / F64(@whole) }
+
+// Returns the part of the picture to show, if it's trimmed equally at both edges.
+pub fn Crop.centered(self) -> Window {
+  margin = @lost() / 2.0
+  kept = F64(@kept) / F64(@whole)
+  match @trim {
+    :nothing => Window { x: 0.0, y: 0.0, width: 1.0, height: 1.0 }
+    :left_and_right => Window { x: margin, y: 0.0, width: kept, height: 1.0 }
+    :top_and_bottom => Window { x: 0.0, y: margin, width: 1.0, height: kept }
+  }
+}
