@@ -1,0 +1,26 @@
+// Picture 2 is on the left, and picture 0 is above picture 1 on the right.
+fn three_pictures() -> Tree {
+  Tree([Cut { cell: 0, direction: :vertical }, Cut { cell: 1, direction: :horizontal }], [2, 0, 1])
+}
+
+test "a tree knows each picture's cell" { expect three_pictures().cell_of == [1, 2, 0] }
+
+test "swapping two pictures leaves the cuts and the other picture alone" {
+  var tree = three_pictures()
+  tree.swap_pictures(0, 2)
+  expect tree.cell_of == [0, 2, 1] and tree.cuts == three_pictures().cuts
+}
+
+test "turning a cut changes only its direction, and turning it again undoes that" {
+  var tree = three_pictures()
+  tree.turn_cut(1)
+  expect tree.cuts == [Cut { cell: 0, direction: :vertical }, Cut { cell: 1, direction: :vertical }]
+  tree.turn_cut(1)
+  expect tree == three_pictures()
+}
+
+test "a moved cut keeps its direction" {
+  var tree = three_pictures()
+  tree.move_cut(1, 0)
+  expect tree.cuts[1] == Cut { cell: 0, direction: :horizontal }
+}
