@@ -1,0 +1,112 @@
+// The shape that a subtree takes, worked out from the shapes of its parts.
+
+import ./partition { Direction }
+import ./picture { Picture }
+
+// Gutters don't scale with the pictures, so a subtree has no one aspect ratio. But at every size,
+// `width - fixed_width == aspect * (height - fixed_height)`.
+data Shape { aspect: F64, fixed_width: F64 = 0.0, fixed_height: F64 = 0.0 }
+
+// Returns the length of the side that a cut in this direction divides, given the other side's.
+fn Shape.span(self, direction: Direction, across: F64) -> F64 {
+  match direction {
+    :vertical => @aspect * (across - @fixed_height) + @fixed_width
+    :horizontal => (across - @fixed_width) / @aspect + @fixed_height
+  }
+}
+
+// Returns the shape of two parts that meet at a cut, and are both as long as the cut is.
+fn Shape.joined(self, other: Shape, direction: Direction, gutter: F64) -> Shape {
+  sum = @aspect + other.aspect
+  match direction {
+    :vertical => Shape {
+      aspect: sum,
+      fixed_width: @fixed_width + gutter + other.fixed_width,
+      fixed_height: (@aspect * @fixed_height + other.aspect * other.fixed_height) / sum,
+    }
+    :horizontal => Shape {
+      aspect: @aspect * other.aspect / sum,
+      fixed_width: (other.aspect * @fixed_width + @aspect * other.fixed_width) / sum,
+      fixed_height: @fixed_height + gutter + other.fixed_height,
+    }
+  }
+}
+
+// The shapes that a subtree can take.
+pub type Extent {
+  // With nothing cropped.
+  natural: Shape,
+
+  // With every picture cropped to its limit, one way or the other.
+  narrowest: Shape,
+  widest: Shape,
+
+  // With one pixel for every picture.
+  min_width: Int,
+  min_height: Int,
+}
+
+pub fn Extent.of(picture: Picture) -> Extent {
+  aspect = F64(picture.width) / F64(picture.height)
+
+  // A limit of 100% would make the widest shape infinite. This only steers where cuts go.
+  kept = F64(100 - min(picture.max_crop_percent, 99)) / 100.0
+  Extent {
+    natural: Shape { aspect },
+    narrowest: Shape { aspect: aspect * kept },
+    widest: Shape { aspect: aspect / kept },
+    min_width: 1,
+    min_height: 1,
+  }
+}
+
+pub fn Extent.joined(self, other: Extent, direction: Direction, gutter: Int) -> Extent {
+  (min_width, min_height) = match direction {
+    :vertical => (@min_width + gutter + other.min_width, max(@min_height, other.min_height))
+    :horizontal => (max(@min_width, other.min_width), @min_height + gutter + other.min_height)
+  }
+
+  Extent {
+    natural: @natural.joined(other.natural, direction, F64(gutter)),
+    narrowest: @narrowest.joined(other.narrowest, direction, F64(gutter)),
+    widest: @widest.joined(other.widest, direction, F64(gutter)),
+    min_width,
+    min_height,
+  }
+}
+
+// Returns the fewest pixels that the subtree needs on the side that a cut in this direction
+// divides.
+pub fn Extent.min_span(self, direction: Direction) -> Int {
+  if direction is :vertical { @min_width } else { @min_height }
+}
+
+// Returns how many of `room` pixels go to the first of two parts, on a cut that's `across` long.
+//
+// Each part gets its natural span. What's left over, or lacking, is shared by how far each can give
+// before its pictures reach their crop limits. So neither passes its limits while the other could
+// still give.
+pub fn share_room(
+  first: Extent,
+  second: Extent,
+  direction: Direction,
+  room: F64,
+  across: F64,
+) -> F64 {
+  first_span = first.natural.span(direction, across)
+  second_span = second.natural.span(direction, across)
+  spare = room - first_span - second_span
+
+  is_widening = (spare > 0.0) == (direction is :vertical)
+  (first_limit, second_limit) = if is_widening {
+    (first.widest, second.widest)
+  } else {
+    (first.narrowest, second.narrowest)
+  }
+
+  first_give = (first_limit.span(direction, across) - first_span).abs()
+  second_give = (second_limit.span(direction, across) - second_span).abs()
+
+  if first_give + second_give == 0.0 { return room * first_span / (first_span + second_span) }
+  first_span + spare * first_give / (first_give + second_give)
+}
