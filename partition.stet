@@ -14,6 +14,10 @@ pub data Rect { x: Int, y: Int, width: Int, height: Int }
 // A vertical cut puts its two parts side by side, and a horizontal one stacks them.
 pub type Direction = vertical | horizontal
 
+pub fn Direction.turned(self) -> Direction {
+  if self is :vertical { :horizontal } else { :vertical }
+}
+
 // The strip that one cut leaves between its two parts.
 pub data Gutter { direction: Direction, rect: Rect }
 
@@ -105,4 +109,18 @@ pub fn Partition.cut(edit self, cell: Size, direction: Direction, span: Int) {
   @cells[cell] = whole.strip(direction, 0, span)
   @gutters.push(Gutter { direction, rect: whole.strip(direction, span, @frame.gutter) })
   @cells.push(whole.strip(direction, beyond, whole.span(direction) - beyond))
+}
+
+// Returns the cells in another order, which names each of them once.
+pub fn Partition.cells_in(self, order: [Size]) -> List<Rect> {
+  proved require is_permutation(order, range_list(0, @cells.size))
+  claim result.size == order.size
+  claim covers_exactly(@frame, result, @gutters)
+  claim are_visible(@frame, result) and are_spaced(@frame, result)
+
+  ordered = order.map(cell => @cells[cell])
+  proof permutation_map(order, range_list(0, @cells.size), cell => @cells[cell])
+  prove range_list(0, @cells.size).map(cell => @cells[cell]) == @cells
+  prove is_permutation(ordered, @cells)
+  ordered
 }

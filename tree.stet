@@ -39,8 +39,7 @@ pub fn Tree.swap_pictures(edit self, a: Size, b: Size) {
 pub fn Tree.turn_cut(edit self, cut: Size) {
   require cut < @cuts.size
 
-  edit turned = @cuts[cut]
-  turned.direction = if turned.direction is :vertical { :horizontal } else { :vertical }
+  @cuts[cut].direction = @cuts[cut].direction.turned()
 }
 
 // Has a cut divide another cell. The subtree beyond the cut goes with it.

@@ -1,0 +1,82 @@
+// Lays a tree of cuts out in a frame, in whole pixels.
+
+import ./partition { Frame, Gutter, Partition, Rect }
+import ./picture { Crop, Picture }
+import ./shape { Extent, share_room }
+import ./tree { Tree }
+
+// Where one picture goes, and the cropping that it needs there.
+pub data Tile { rect: Rect, crop: Crop }
+
+pub data Layout {
+  // One tile for each picture, in the order that the pictures were given.
+  tiles: List<Tile>,
+  gutters: List<Gutter>,
+}
+
+// True if the tiles and gutters cover the frame exactly, with an unstretched picture in each tile.
+pub spec fn Layout.is_sound(self, pictures: [Picture], frame: Frame) -> Bool {
+  rects = @tiles.map(tile => tile.rect)
+  @tiles.size == pictures.size
+    and partition.covers_exactly(frame, rects, @gutters)
+    and partition.are_visible(frame, rects)
+    and partition.are_even(frame, @gutters)
+    and partition.are_spaced(frame, rects)
+    and every i, tile in @tiles {
+      picture.fills_unstretched(pictures[i], tile.crop, tile.rect.width, tile.rect.height)
+    }
+}
+
+// Returns none if the tree's gutters would leave some picture without a pixel.
+pub fn lay_out(tree: Tree, pictures: [Picture], frame: Frame) -> Layout? {
+  require pictures.size == tree.cell_of.size
+  claim if result is some(layout) { layout.is_sound(pictures, frame) }
+
+  parts = try cut_frame(tree, pictures, frame)
+  rects = parts.cells_in(tree.cell_of)
+  tiles = List.filled_by(rects.size, i => {
+    Tile { rect: rects[i], crop: pictures[i].crop_to(rects[i].width, rects[i].height) }
+  })
+
+  prove tiles.map(tile => tile.rect) == rects
+  Layout { tiles, gutters: parts.gutters }
+}
+
+// Goes up the tree, and returns the extents of the two parts of each cut, from the last cut to the
+// first.
+fn measure_parts(tree: Tree, pictures: [Picture], gutter: Int) -> List<(Extent, Extent)> {
+  var extents = List.filled(pictures.size, Extent.of(pictures[0]))
+  for i, cell in tree.cell_of { extents[cell] = Extent.of(pictures[i]) }
+
+  var parts = List<(Extent, Extent)>()
+  for k, cut in reverse tree.cuts {
+    parts.push((extents[cut.cell], extents[k + 1]))
+    extents[cut.cell] = extents[cut.cell].joined(extents[k + 1], cut.direction, gutter)
+  }
+
+  parts
+}
+
+// Goes down the tree, and makes each cut at the pixel nearest to where its parts would have it.
+fn cut_frame(tree: Tree, pictures: [Picture], frame: Frame) -> Partition? {
+  claim if result is some(parts) {
+    parts.frame == frame and parts.cells.size == tree.cell_of.size
+  }
+
+  measured = measure_parts(tree, pictures, frame.gutter)
+  var parts = Partition(frame)
+  for k, cut in tree.cuts {
+    (first, second) = measured[measured.size - 1 - k]
+    cell = parts.cells[cut.cell]
+    room = cell.span(cut.direction) - frame.gutter
+    least = first.min_span(cut.direction)
+    most = room - second.min_span(cut.direction)
+    if least > most { return none }
+
+    across = cell.span(cut.direction.turned())
+    ideal = share_room(first, second, cut.direction, F64(room), F64(across))
+    parts.cut(cut.cell, cut.direction, ideal.round().to_int_clamped(least, most))
+  }
+
+  parts
+}
