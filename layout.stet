@@ -2,6 +2,7 @@
 
 import ./partition { Frame, Gutter, Partition, Rect }
 import ./picture { Crop, Picture }
+import ./score { score_tiles }
 import ./shape { Extent, share_room }
 import ./tree { Tree }
 
@@ -12,9 +13,13 @@ pub data Layout {
   // One tile for each picture, in the order that the pictures were given.
   tiles: List<Tile>,
   gutters: List<Gutter>,
+
+  // Higher is better, up to 1,000,000. It's below 0 just when a picture is cropped past its limit.
+  score: Int,
 }
 
-// True if the tiles and gutters cover the frame exactly, with an unstretched picture in each tile.
+// True if the tiles and gutters cover the frame exactly, with an unstretched picture in each tile,
+// and the score's sign says whether the crop limits are kept.
 pub spec fn Layout.is_sound(self, pictures: [Picture], frame: Frame) -> Bool {
   rects = @tiles.map(tile => tile.rect)
   @tiles.size == pictures.size
@@ -22,6 +27,7 @@ pub spec fn Layout.is_sound(self, pictures: [Picture], frame: Frame) -> Bool {
     and partition.are_visible(frame, rects)
     and partition.are_even(frame, @gutters)
     and partition.are_spaced(frame, rects)
+    and (@score >= 0) == score.respects_limits(@tiles, pictures)
     and every i, tile in @tiles {
       picture.fills_unstretched(pictures[i], tile.crop, tile.rect.width, tile.rect.height)
     }
@@ -39,7 +45,7 @@ pub fn lay_out(tree: Tree, pictures: [Picture], frame: Frame) -> Layout? {
   })
 
   prove tiles.map(tile => tile.rect) == rects
-  Layout { tiles, gutters: parts.gutters }
+  Layout { score: score_tiles(tiles, pictures), tiles, gutters: parts.gutters }
 }
 
 // Goes up the tree, and returns the extents of the two parts of each cut, from the last cut to the
