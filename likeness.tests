@@ -1,0 +1,39 @@
+import ./layout { Tile }
+import ./picture { Crop }
+
+// Takes each picture's x, y, width and height.
+fn layout_of(rects: [(Int, Int, Int, Int)]) -> Layout {
+  crop = Crop { trim: :nothing, kept: 1, whole: 1 }
+  tiles = rects.map(((x, y, width, height)) => Tile { rect: Rect { x, y, width, height }, crop })
+  Layout { tiles, gutters: [], score: 0 }
+}
+
+fn is_like_original(rects: [(Int, Int, Int, Int)]) -> Bool {
+  original = layout_of([(0, 0, 200, 200), (200, 0, 100, 120), (200, 120, 100, 80)])
+  expect are_alike(original, layout_of(rects)) == are_alike(layout_of(rects), original)
+  are_alike(original, layout_of(rects))
+}
+
+test "a mirror image is alike, even if it's rounded another way" {
+  expect is_like_original([(100, 0, 200, 200), (0, 0, 100, 120), (0, 120, 100, 80)])
+  expect is_like_original([(101, 0, 199, 200), (0, 0, 101, 119), (0, 119, 101, 81)])
+}
+
+test "the same rectangles with other pictures in them are alike" {
+  expect is_like_original([(200, 120, 100, 80), (0, 0, 200, 200), (200, 0, 100, 120)])
+}
+
+test "a layout is alike if most pictures stay put" {
+  expect is_like_original([(0, 0, 170, 200), (170, 0, 130, 180), (170, 180, 130, 20)])
+}
+
+test "other rectangles in other places are distinct" {
+  expect not is_like_original([(0, 0, 300, 100), (0, 100, 150, 100), (150, 100, 150, 100)])
+  expect not is_like_original([(100, 0, 200, 200), (0, 0, 100, 100), (0, 100, 100, 100)])
+}
+
+test "half of the pictures moving is enough" {
+  row = layout_of([(0, 0, 10, 20), (10, 0, 10, 20), (20, 0, 10, 20), (30, 0, 10, 20)])
+  turned = layout_of([(0, 0, 10, 20), (10, 0, 10, 20), (20, 0, 20, 10), (20, 10, 20, 10)])
+  expect not are_alike(row, turned)
+}
