@@ -3,16 +3,51 @@
 import ./layout { Layout }
 import ./partition { Direction, Rect }
 
+// The rule, for claims. It's true of a small change, and of the same rectangles in other places.
+pub spec fn look_alike(a: Layout, b: Layout) -> Bool {
+  size = a.tiles.size
+  if size != b.tiles.size { return false }
+
+  2 * count_staying(a, b, size) > size
+    or (spans_match(a, b, :vertical) and spans_match(a, b, :horizontal))
+}
+
+// Counts those of the first `size` pictures that stay put.
+spec fn count_staying(a: Layout, b: Layout, size: Int) -> Int {
+  range_list(0, size).count(i => {
+    0 <= i < min(a.tiles.size, b.tiles.size) and share_centers(a.tiles[i].rect, b.tiles[i].rect)
+  })
+}
+
+spec fn share_centers(a: Rect, b: Rect) -> Bool {
+  (2 * a.x + a.width - 2 * b.x - b.width).abs() < min(a.width, b.width)
+    and (2 * a.y + a.height - 2 * b.y - b.height).abs() < min(a.height, b.height)
+}
+
+spec fn spans_match(a: Layout, b: Layout, direction: Direction) -> Bool {
+  ours = a.tiles.map(tile => tile.rect.span(direction)).sorted()
+  theirs = b.tiles.map(tile => tile.rect.span(direction)).sorted()
+  every i in 0..min(ours.size, theirs.size) {
+    (ours[i] - theirs[i]).abs() <= 1 + max(ours[i], theirs[i]) / 50
+  }
+}
+
 pub fn are_alike(a: Layout, b: Layout) -> Bool {
   require a.tiles.size == b.tiles.size
+  claim result == look_alike(a, b)
 
   mostly_stay_put(a, b) or (have_same_spans(a, b, :vertical) and have_same_spans(a, b, :horizontal))
 }
 
 // True for a small change: more than half of the pictures have their centers where they were.
 fn mostly_stay_put(a: Layout, b: Layout) -> Bool {
+  require a.tiles.size == b.tiles.size
+  claim result == (2 * count_staying(a, b, a.tiles.size) > a.tiles.size)
+
   var staying = 0
   for i, tile in a.tiles {
+    invariant staying == count_staying(a, b, i)
+
     other = b.tiles[i].rect
     if holds_center(tile.rect, other) and holds_center(other, tile.rect) { staying += 1 }
   }
@@ -28,6 +63,9 @@ fn holds_center(rect: Rect, other: Rect) -> Bool {
 // True of both directions for the same rectangles in other places, as in a mirror image. Such a
 // layout scores the same as its original, so a search would otherwise offer little else.
 fn have_same_spans(a: Layout, b: Layout, direction: Direction) -> Bool {
+  require a.tiles.size == b.tiles.size
+  claim result == spans_match(a, b, direction)
+
   others = sorted_spans(b, direction)
   for i, span in sorted_spans(a, direction) {
     // The same rectangle may be rounded another way in another place.

@@ -1,0 +1,45 @@
+// Keeps the best few layouts that differ from each other.
+
+import ./layout { Layout }
+import ./likeness { are_alike, look_alike }
+
+pub type Count = Int where it >= 1
+
+pub type Shortlist { pub readonly capacity: Count, pub readonly layouts: List<Layout> }
+  claim 1 <= @layouts.size <= @capacity
+  claim are_ranked(@layouts)
+  claim are_distinct(@layouts)
+
+pub spec fn are_ranked(layouts: [Layout]) -> Bool {
+  every i in 0..layouts.size, j in i + 1..layouts.size { layouts[i].score >= layouts[j].score }
+}
+
+pub spec fn are_distinct(layouts: [Layout]) -> Bool {
+  every i in 0..layouts.size, j in i + 1..layouts.size { not look_alike(layouts[i], layouts[j]) }
+}
+
+pub fn Shortlist.new(capacity: Count, take first: Layout) -> Shortlist {
+  claim result.capacity == capacity and result.layouts == [old first]
+
+  Shortlist { capacity, layouts: [first] }
+}
+
+pub fn Shortlist.best_score(self) -> Int { @layouts[0].score }
+
+// Keeps a layout unless the list is full of ones as good, or has one as good that's like it. It
+// replaces any worse ones that are like it.
+pub fn Shortlist.offer(edit self, layout: Layout) {
+  claim @best_score() == max((old self).best_score(), layout.score)
+  claim every kept in @layouts { kept == layout or (old @layouts).has(kept) }
+  claim @capacity == old @capacity
+
+  rank = @layouts.find_where(kept => kept.score < layout.score) else @layouts.size
+  if rank >= @capacity { return }
+  if @layouts[..rank].any(kept => are_alike(kept, layout)) { return }
+
+  worse = @layouts.split_off(rank)
+  @layouts.push(layout)
+  for kept in take worse {
+    if @layouts.size < @capacity and not are_alike(layout, kept) { @layouts.push(kept) }
+  }
+}
