@@ -39,6 +39,8 @@ pub spec fn respects_limit(picture: Picture, crop: Crop) -> Bool {
   100 * (crop.whole - crop.kept) <= picture.max_crop_percent * crop.whole
 }
 
+pub fn Picture.aspect(self) -> F64 { F64(@width) / F64(@height) }
+
 // Returns the least cropping that lets the picture fill a rectangle.
 pub fn Picture.crop_to(self, width: Length, height: Length) -> Crop {
   claim fills_unstretched(self, result, width, height)

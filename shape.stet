@@ -47,7 +47,7 @@ pub type Extent {
 }
 
 pub fn Extent.of(picture: Picture) -> Extent {
-  aspect = F64(picture.width) / F64(picture.height)
+  aspect = picture.aspect()
 
   // A limit of 100% would make the widest shape infinite. This only steers where cuts go.
   kept = F64(100 - min(picture.max_crop_percent, 99)) / 100.0

@@ -1,0 +1,92 @@
+// The trees that a search starts from.
+
+import random { Rng }
+import ./partition { Direction, Frame }
+import ./picture { Picture }
+import ./tree { Cut, Tree }
+
+// Returns the most pictures that the frame has room for, at one pixel each.
+pub fn capacity(frame: Frame) -> Int {
+  most_along(frame.width, frame) * most_along(frame.height, frame)
+}
+
+fn most_along(side: Int, frame: Frame) -> Int { (side + frame.gutter) / (1 + frame.gutter) }
+
+// Returns rows of pictures. It takes no notice of their shapes, but it always fits the frame.
+pub fn grid(count: Size, frame: Frame) -> Tree {
+  require 1 <= count <= capacity(frame)
+
+  fewest_rows = count.ceil_div(most_along(frame.width, frame))
+  most_rows = min(count, most_along(frame.height, frame))
+  rows_of_squares = (F64(count) * F64(frame.height) / F64(frame.width)).sqrt()
+  rows = rows_of_squares.round().to_int_clamped(fewest_rows, most_rows)
+
+  var cuts = List<Cut>()
+  for row in 0..rows - 1 { cuts.push(Cut { cell: row, direction: :horizontal }) }
+  for cell in rows..count { cuts.push(Cut { cell: cell % rows, direction: :vertical }) }
+  Tree(cuts, List.filled_by(count, cell => cell))
+}
+
+// Some pictures that share a cell, and the aspect ratio that the cell would have if every picture
+// got its fair area.
+data Group { members: List<Size>, aspect: F64 }
+
+// Returns a random tree in which areas roughly follow importance. It may not fit the frame.
+pub fn sketch(pictures: [Picture], frame: Frame, edit rng: Rng) -> Tree {
+  require not pictures.is_empty()
+
+  var members: List<Size> = List.filled_by(pictures.size, i => i)
+  rng.shuffle(edit members)
+
+  var groups: List<Group> = [Group { members, aspect: F64(frame.width) / F64(frame.height) }]
+  var cuts = List<Cut>()
+  for cell in 0..pictures.size {
+    while groups[cell].members.size > 1 {
+      decreases groups[cell].members.size
+
+      direction = groups[cell].longer_way(pictures)
+      second = groups[cell].split(pictures, direction, 0.3 + 0.4 * rng.float())
+      groups.push(second)
+      cuts.push(Cut { cell, direction })
+    }
+  }
+
+  Tree(cuts, groups.map(group => group.members[0]))
+}
+
+// Returns the cut that brings the cell nearer to the typical shape of its pictures.
+fn Group.longer_way(self, pictures: [Picture]) -> Direction {
+  var log_sum = 0.0
+  for i in @members { log_sum += pictures[i].aspect().ln() }
+  if @aspect.ln() > log_sum / F64(@members.size) { :vertical } else { :horizontal }
+}
+
+// Keeps about `share` of the group's importance, and returns the rest. Neither part is empty.
+fn Group.split(edit self, pictures: [Picture], direction: Direction, share: F64) -> Group {
+  require @members.size >= 2
+  claim @members.size < old @members.size
+
+  whole = @importance(pictures)
+  var size = 1, taken = F64(pictures[@members[0]].importance)
+  while size < @members.size - 1 {
+    next = F64(pictures[@members[size]].importance)
+    if taken + next / 2.0 > share * whole { break }
+    taken += next
+    size += 1
+  }
+
+  var rest = Group { members: @members.split_off(size), aspect: @aspect }
+  @shrink(direction, taken / whole)
+  rest.shrink(direction, rest.importance(pictures) / whole)
+  rest
+}
+
+fn Group.shrink(edit self, direction: Direction, share: F64) {
+  @aspect = if direction is :vertical { @aspect * share } else { @aspect / share }
+}
+
+fn Group.importance(self, pictures: [Picture]) -> F64 {
+  var total = 0.0
+  for i in @members { total += F64(pictures[i].importance) }
+  total
+}

@@ -1,0 +1,42 @@
+import ./layout { lay_out }
+
+const square = Picture { width: 1, height: 1 }
+
+test "a frame has room for a pixel and a gutter per picture, less the last gutter" {
+  expect capacity(Frame { width: 7, height: 5 }) == 35
+  expect capacity(Frame { width: 11, height: 10, gutter: 4 }) == 3 * 2
+  expect capacity(Frame { width: 3, height: 3, gutter: 0x7fff_ffff }) == 1
+}
+
+test "a grid fits every small frame, up to the frame's capacity" {
+  gutter = each(0..4)
+  for width in 1..=8 {
+    for height in 1..=8 {
+      frame = Frame { width, height, gutter }
+      for count in 1..=capacity(frame) {
+        expect lay_out(grid(count, frame), List.filled(count, square), frame) is not none
+      }
+    }
+  }
+}
+
+test "a grid of six squares in a 3 by 2 frame is perfect" {
+  frame = Frame { width: 300, height: 200 }
+  expect lay_out(grid(6, frame), List.filled(6, square), frame)?.score == 1_000_000
+}
+
+test "a sketch cuts a long frame across its length" {
+  var rng = random.new(each(0..5))
+  tree = sketch(List.filled(4, square), Frame { width: 4000, height: 100 }, edit rng)
+  expect tree.cuts.all(cut => cut.direction is :vertical)
+}
+
+test "any pictures can be sketched" (
+  first: Picture,
+  others: List<Picture>,
+  frame: Frame,
+  seed: Int,
+) {
+  var rng = random.new(seed)
+  expect sketch([first] + others, frame, edit rng).cuts.size == others.size
+}
