@@ -1,0 +1,87 @@
+// Chooses the trees to try, by simulated annealing.
+//
+// A walk goes in rounds. Each starts from a fresh sketch and changes it a little at a time, and is
+// less and less willing to go on from a change that scored worse. A walk is never told the budget,
+// so a longer search tries all that a shorter one does. To keep that, don't cool by the budget.
+
+import random { Rng }
+import ./partition { Frame }
+import ./picture { Picture }
+import ./start
+import ./tree { Tree }
+
+// The numbers in this file were tuned on sets of 3 to 500 photos.
+const heat = 3_000_000.0
+
+pub type Walk {
+  rng: Rng,
+
+  // The tree that the next change is made to, and its score.
+  tree: Tree,
+  score: Int,
+
+  step_in_round: Int = 0,
+  round_steps: Int,
+}
+
+pub fn Walk.new(take tree: Tree, score: Int, seed: Int) -> Walk {
+  count = tree.cell_of.size
+  round_steps = count * min(5 * count, 100)
+  Walk { rng: random.new(seed), tree, score, round_steps }
+}
+
+// Returns the next tree to try.
+pub fn Walk.propose(edit self, pictures: [Picture], frame: Frame) -> Tree {
+  if @step_in_round == 0 { return start.sketch(pictures, frame, edit @rng) }
+
+  var tree = copy @tree
+  change(edit tree, edit @rng)
+
+  // With few pictures, every single change to an acceptable tree may break a crop limit. Several
+  // changes at once can reach the next acceptable one.
+  while @rng.chance(min(0.7, 3.0 / F64(pictures.size))) { change(edit tree, edit @rng) }
+  tree
+}
+
+// Takes the proposed tree and its score, which is none if it didn't fit the frame.
+pub fn Walk.advance(edit self, take tree: Tree, score: Int?) {
+  if score is some(new_score) and (@step_in_round == 0 or @score - new_score <= @draw_tolerance()) {
+    @tree = tree
+    @score = new_score
+  }
+
+  @step_in_round += 1
+  if @step_in_round == @round_steps {
+    // Rounds grow, so that a large budget is spent on slower cooling and not just on restarts.
+    @step_in_round = 0
+    @round_steps += @round_steps.ceil_div(10)
+  }
+}
+
+// Returns how much score this step may give up. With more pictures, one change moves it less.
+fn Walk.draw_tolerance(edit self) -> Int {
+  left = 1.0 - F64(@step_in_round) / F64(@round_steps)
+  temperature = heat / F64(@tree.cell_of.size).powi(2) * left * left
+  (-temperature * (1.0 - @rng.float()).ln()).to_int_clamped()
+}
+
+// Makes one random change, if the tree has any cuts.
+fn change(edit tree: Tree, edit rng: Rng) {
+  if tree.cuts.is_empty() { return }
+
+  count = tree.cell_of.size
+  cut = rng.below(tree.cuts.size)
+  match rng.below(10) {
+    0..=4 => {
+      a = rng.below(count)
+      tree.swap_pictures(a, (a + 1 + rng.below(count - 1)) % count)
+    }
+    5..=6 => tree.turn_cut(cut)
+
+    // Swaps and turns alone would never change which pictures' cells are grouped together.
+    else => {
+      tree.move_cut(cut, rng.below(cut + 1))
+      if rng.chance(0.5) { tree.turn_cut(cut) }
+    }
+  }
+}
