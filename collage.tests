@@ -1,0 +1,34 @@
+const square = Picture { width: 1, height: 1 }
+const page = Frame { width: 1200, height: 800, gutter: 8 }
+
+test "no pictures are refused" {
+  expect arrange([], page, seed: 1, budget: 10) fails :no_pictures
+}
+
+test "a frame takes as many pictures as can have a pixel each, and says so if given more" {
+  frame = Frame { width: 11, height: 6, gutter: 4 }
+  expect arrange(List.filled(6, square), frame, seed: 1, budget: 0) is :acceptable(_)
+  expect arrange(List.filled(7, square), frame, seed: 1, budget: 0) fails :too_many_pictures(6)
+  expect "{Problem.too_many_pictures(6)}"
+    == "the frame and its gutters have room for only 6 pictures"
+}
+
+test "one picture fills the frame, with no gutter" {
+  :acceptable([only]) =
+    arrange([Picture { width: 3, height: 2 }], page, seed: 1, budget: 10) else panic("one layout")
+  expect only.tiles[0].rect == Rect { x: 0, y: 0, width: 1200, height: 800 }
+  expect only.gutters.is_empty() and only.score == 1_000_000
+}
+
+test "a square in a 3 by 2 frame is acceptable only if it may lose a third" {
+  strict = arrange([Picture { ..square, max_crop_percent: 33 }], page, seed: 1, budget: 10)
+  expect strict is :overcropped(closest) and closest.score == -3333
+  expect arrange([Picture { ..square, max_crop_percent: 34 }], page, seed: 1, budget: 10)
+    is :acceptable(_)
+}
+
+test "overcropped layouts don't make up the count" {
+  outcome =
+    arrange([square, square], Frame { width: 200, height: 100 }, seed: 1, budget: 500, count: 5)
+  expect outcome is :acceptable([_])
+}
