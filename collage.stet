@@ -13,7 +13,7 @@ import ./layout
 import ./partition
 import ./picture
 import ./score
-import ./search { Search }
+import ./search { Search, after_steps }
 import ./shortlist
 import ./start
 
@@ -43,6 +43,14 @@ pub type Outcome =
   | acceptable(List<Layout>)
   // Every layout that was tried crops some picture beyond its limit. This one came closest.
   | overcropped(Layout)
+
+// Returns the score of the first acceptable layout, or else of the closest one.
+pub fn Outcome.best_score(self) -> Int {
+  match self {
+    :acceptable(layouts) => layouts[0].score
+    :overcropped(closest) => closest.score
+  }
+}
 
 pub type Problem = no_pictures | too_many_pictures(Int)
 
@@ -79,11 +87,16 @@ pub fn arrange(
     closest.is_sound(pictures, frame) and not score.respects_limits(closest.tiles, pictures)
   }
 
+  claim if succeeds {
+    after_steps(Search(pictures, frame, seed, count), budget) is some(last)
+      and result.best_score() == last.shortlist.best_score()
+  }
+
   if pictures.is_empty() { fail :no_pictures }
   if pictures.size > start.capacity(frame) { fail :too_many_pictures(start.capacity(frame)) }
 
   var search = Search(pictures, frame, seed, count)
-  for _ in 0..budget { search.step() }
+  search.run(budget)
   outcome_of(search.shortlist.layouts)
 }
 

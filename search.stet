@@ -38,3 +38,38 @@ pub fn Search.step(edit self) {
   @walk.advance(tree, laid_out?.score)
   if laid_out is some(layout) { @shortlist.offer(layout) }
 }
+
+// Tries `budget` more trees.
+pub fn Search.run(edit self, budget: Int) {
+  claim identical(some(self), after_steps(old self, budget))
+  claim @pictures == old @pictures and @frame == old @frame
+  claim @shortlist.capacity == old @shortlist.capacity
+
+  for done in 0..budget {
+    invariant identical(some(self), after_steps(old self, done))
+
+    @step()
+  }
+}
+
+// What a search comes to after some steps, or none if one of them doesn't return. A step can't see
+// the budget, so each run passes through all the shorter ones.
+pub spec fn after_steps(search: Search, steps: Int) -> Search? {
+  if steps <= 0 { search } else { stepped(try after_steps(search, steps - 1)) }
+}
+
+// A claim can't edit a search, so this steps a copy.
+fn stepped(search: Search) -> Search? {
+  var next = copy search
+  next.step()
+  next
+}
+
+pub proof fn more_steps_never_score_worse(search: Search, fewer: Int, more: Int) {
+  require 0 <= fewer <= more
+  claim if after_steps(search, fewer) is some(short) and after_steps(search, more) is some(long) {
+    short.shortlist.best_score() <= long.shortlist.best_score()
+  }
+
+  if fewer < more { more_steps_never_score_worse(search, fewer, more - 1) }
+}
