@@ -1,8 +1,12 @@
+import random
+import ./partition { Direction }
+import ./tree { Cut, Tree }
+
 const square = Picture { width: 1, height: 1 }
 
 fn searched(pictures: [Picture], frame: Frame, steps: Int, seed: Int) -> Search {
   var search = Search(pictures, frame, seed, 3)
-  for _ in 0..steps { search.step() }
+  search.run(steps)
   search
 }
 
@@ -26,4 +30,42 @@ test "a search goes on when hardly any tree fits the frame" {
 test "one picture has nothing to change" {
   search = searched([square], Frame { width: 10, height: 10, gutter: 3 }, 300, 1)
   expect search.shortlist.layouts.size == 1
+}
+
+// Tries every tree. The digits of `code` choose each cut's cell and direction, and the pictures'
+// order.
+fn best_score_of_all_trees(pictures: [Picture], frame: Frame) -> Int {
+  var tree_count = 1, best = Int.min_value()
+  for k in 1..pictures.size { tree_count *= 2 * k * (k + 1) }
+
+  for code in 0..tree_count {
+    var rest = code, cuts = List<Cut>(), order: List<Size> = [0]
+    for k in 1..pictures.size {
+      cuts.push(Cut { cell: rest / 2 % k, direction: Direction.all[rest % 2] })
+      rest /= 2 * k
+      order.insert(rest % (k + 1), k)
+      rest /= k + 1
+    }
+
+    if lay_out(Tree(cuts, order), pictures, frame) is some(layout) {
+      best = max(best, layout.score)
+    }
+  }
+
+  best
+}
+
+test "a search of four photos does as well as trying every tree" {
+  seed = each(0..20)
+  var rng = random.new(seed)
+  shapes = [(3, 2), (2, 3), (4, 3), (3, 4), (1, 1), (16, 9), (3, 1)]
+  var pictures = List<Picture>()
+  for _ in 0..4 {
+    (width, height) = shapes[rng.below(shapes.size)]
+    pictures.push(Picture { width, height, importance: rng.between(1, 4) })
+  }
+
+  frame = Frame { width: 3000, height: 2000, gutter: 10 }
+  found = searched(pictures, frame, 5000, seed).shortlist.best_score()
+  expect found == best_score_of_all_trees(pictures, frame)
 }

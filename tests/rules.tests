@@ -1,0 +1,175 @@
+// Checks the rules from a caller's side, by painting pixels and with none of the package's helpers.
+
+import collage { Frame, Layout, Outcome, Picture, Rect, arrange }
+
+type Side = Int where 1 <= it <= 40
+type Small = Int where 1 <= it <= 5
+type Steps = Int where 0 <= it <= 150
+
+data SmallPicture { width: Small, height: Small, importance: Small, limit: collage.Percent }
+
+fn pictures_of(smalls: [SmallPicture]) -> List<Picture> {
+  smalls.map(small => Picture {
+    width: small.width,
+    height: small.height,
+    importance: small.importance,
+    max_crop_percent: small.limit,
+  })
+}
+
+fn layouts_of(outcome: Outcome) -> List<Layout> {
+  match outcome {
+    :acceptable(layouts) => layouts
+    :overcropped(closest) => [closest]
+  }
+}
+
+fn expect_each_pixel_painted_once(layout: Layout, frame: Frame) {
+  var coats = List.filled(frame.width * frame.height, 0)
+  for rect in layout.tiles.map(tile => tile.rect) + layout.gutters.map(gutter => gutter.rect) {
+    expect rect.x >= 0 and rect.x + rect.width <= frame.width
+    for y in rect.y..rect.y + rect.height {
+      for x in rect.x..rect.x + rect.width { coats[y * frame.width + x] += 1 }
+    }
+  }
+
+  expect coats.all(count => count == 1)
+}
+
+// Once each tile takes in the gutter to its right and below, the tiles alone fill a frame that's
+// one gutter larger. That fails if two gutters lie side by side, or if one runs along the frame's
+// edge.
+fn expect_one_gutter_between_neighbors(layout: Layout, frame: Frame) {
+  gap = frame.gutter
+  grown = layout.tiles.map(tile => {
+    rect = Rect { ..tile.rect, width: tile.rect.width + gap, height: tile.rect.height + gap }
+    collage.Tile { ..tile, rect }
+  })
+
+  larger = Frame { width: frame.width + gap, height: frame.height + gap }
+  expect_each_pixel_painted_once(Layout { tiles: grown, gutters: [], score: 0 }, larger)
+}
+
+// Scales the picture until it covers the rectangle, and asks whether enough of it shows.
+fn is_within_limit(picture: Picture, rect: Rect) -> Bool {
+  a = i128(picture.width * rect.height)
+  b = i128(picture.height * rect.width)
+  100 * min(a, b) >= i128(100 - picture.max_crop_percent) * max(a, b)
+}
+
+fn expect_honest_crops(outcome: Outcome, pictures: [Picture]) {
+  for layout in layouts_of(outcome) {
+    expect layout.tiles.size == pictures.size
+
+    var are_all_within = true
+    for i, tile in layout.tiles {
+      if not is_within_limit(pictures[i], tile.rect) { are_all_within = false }
+
+      window = tile.crop.centered()
+      shown = window.width * F64(pictures[i].width) / (window.height * F64(pictures[i].height))
+      expect (shown * F64(tile.rect.height) / F64(tile.rect.width)).is_near(1.0, 1e-9)
+      expect window.width == 1.0 or window.height == 1.0
+    }
+
+    expect are_all_within == (outcome is :acceptable(_))
+  }
+}
+
+// Counts the one-pixel pictures that fit along a side.
+fn places_along(side: Int, gutter: Int) -> Int {
+  var places = 0
+  for _ in 0..side by 1 + gutter { places += 1 }
+  places
+}
+
+test "small frames are covered exactly, or else have no room" (
+  smalls: List<SmallPicture>,
+  width: Side,
+  height: Side,
+  gutter: Small,
+  seed: Int,
+  budget: Steps,
+) {
+  pictures = pictures_of(smalls)
+  frame = Frame { width, height, gutter: gutter - 1 }
+  most = places_along(width, frame.gutter) * places_along(height, frame.gutter)
+  if pictures.is_empty() {
+    expect arrange(pictures, frame, seed, budget) fails :no_pictures
+  } else if pictures.size > most {
+    expect arrange(pictures, frame, seed, budget) fails :too_many_pictures(most)
+  } else {
+    outcome = arrange(pictures, frame, seed, budget)
+    expect_honest_crops(outcome, pictures)
+    for layout in layouts_of(outcome) {
+      expect_each_pixel_painted_once(layout, frame)
+      expect_one_gutter_between_neighbors(layout, frame)
+    }
+  }
+}
+
+test "numbers of any size give honest crops, and areas that add up" (
+  first: Picture,
+  others: List<Picture>,
+  frame: Frame,
+  seed: Int,
+  budget: Steps,
+  count: collage.Count,
+) {
+  pictures = [first] + others
+  outcome = arrange(pictures, frame, seed, budget, count) catch :too_many_pictures(most) {
+    expect most < pictures.size
+    return
+  }
+
+  expect_honest_crops(outcome, pictures)
+  for layout in layouts_of(outcome) {
+    rects = layout.tiles.map(tile => tile.rect) + layout.gutters.map(gutter => gutter.rect)
+    expect rects.sum(rect => rect.width * rect.height) == frame.width * frame.height
+  }
+}
+
+const page = Frame { width: 1200, height: 800, gutter: 8 }
+
+// The first is the most important.
+fn holiday_photos(max_crop_percent: collage.Percent) -> List<Picture> {
+  shapes = [(3, 2), (2, 3), (4, 3), (1, 1), (3, 4), (16, 9), (3, 2), (3, 1), (2, 3)]
+  List.filled_by(shapes.size, i => {
+    importance = if i == 0 { 5 } else { 1 }
+    Picture { width: shapes[i].0, height: shapes[i].1, importance, max_crop_percent }
+  })
+}
+
+test "a page of photos gets five layouts, each led by the important picture and lightly cropped" {
+  outcome = arrange(holiday_photos(20), page, seed: each(0..3), budget: 5000)
+  expect outcome is :acceptable(_) and layouts_of(outcome).size == 5
+  expect_honest_crops(outcome, holiday_photos(20))
+
+  for rank, layout in layouts_of(outcome) {
+    // The shapes don't allow fair areas, so only the best layout is held to a wide lead.
+    lead = if rank == 0 { 2 } else { 1 }
+    areas = layout.tiles.map(tile => tile.rect.width * tile.rect.height)
+    expect areas[1..].all(area => lead * area < areas[0])
+    expect layout.tiles.all(tile => tile.crop.lost() < 0.1)
+  }
+}
+
+test "the best score climbs with the budget, from overcropped to acceptable" {
+  seed = each(0..3)
+  budgets = [0, 1, 2, 3, 10, 30, 100, 404, 405, 406, 1000, 3000]
+  scores = budgets.map(budget => arrange(holiday_photos(2), page, seed, budget).best_score())
+  expect scores.is_sorted() and scores[0] < 0 and scores[scores.size - 1] > 0
+}
+
+test "a seed repeats its layouts, and another seed gives others" {
+  outcome = arrange(holiday_photos(20), page, seed: 1, budget: 300)
+  expect arrange(holiday_photos(20), page, seed: 1, budget: 300) == outcome
+  expect arrange(holiday_photos(20), page, seed: 2, budget: 300) != outcome
+}
+
+test "a picture that may not be cropped keeps its exact proportions" {
+  var pictures = holiday_photos(20)
+  pictures[0].max_crop_percent = 0
+  outcome = arrange(pictures, page, seed: each(0..3), budget: 2000)
+  expect outcome is :acceptable(_)
+  expect layouts_of(outcome).all(layout => layout.tiles[0].crop.trim is :nothing)
+}
