@@ -1,0 +1,57 @@
+// Runs large and awkward inputs through the built package, and prints how long each takes.
+import collage { Frame, Picture }
+import random
+
+fn photos(count: Size) -> List<Picture> {
+  shapes = [(3, 2), (2, 3), (4, 3), (3, 4), (1, 1), (16, 9)]
+  var rng = random.new(count), pictures = List<Picture>()
+  for _ in 0..count {
+    (width, height) = shapes[rng.below(shapes.size)]
+    pictures.push(Picture { width, height, importance: rng.between(1, 4) })
+  }
+
+  pictures
+}
+
+// Returns true if the best layout is acceptable, and scores at least `least_score`.
+fn passes(
+  name: Str,
+  pictures: [Picture],
+  frame: Frame,
+  budget: collage.Budget,
+  least_score: Int,
+) -> Bool {
+  start = Clock.monotonic()
+  outcome = collage.arrange(pictures, frame, seed: 1, budget: budget)
+  elapsed = Clock.monotonic() - start
+  Console.print("{name}: budget {budget}, score {outcome.best_score()}, {elapsed.ms()} ms")
+  outcome is :acceptable(_) and outcome.best_score() >= least_score
+}
+
+fn main() -> u8 {
+  poster = Frame { width: 30_000, height: 20_000, gutter: 10 }
+  widest = Frame { width: 0x7fff_ffff, height: 0x7fff_ffff, gutter: 1000 }
+  dots = List.filled(100_000, Picture { width: 1, height: 1 })
+
+  // Each picture outweighs all that come after it, which makes for deep trees.
+  var steep = photos(62)
+  for i, edit picture in steep { picture.importance = 1 << (62 - i) }
+
+  results = [
+    passes("12 photos", photos(12), poster, 20_000, 900_000),
+    passes("100 photos", photos(100), poster, 20_000, 900_000),
+    passes("1,000 photos", photos(1000), poster, 20_000, 800_000),
+    passes("10,000 photos", photos(10_000), poster, 2000, 500_000),
+    passes("100,000 photos in the widest frame", photos(100_000), widest, 100, 500_000),
+    passes(
+      "100,000 dots in one row",
+      dots,
+      Frame { width: 199_999, height: 1, gutter: 1 },
+      20,
+      1_000_000,
+    ),
+    passes("steep importance", steep, poster, 20_000, 800_000),
+  ]
+
+  if results.has(false) { 1 } else { 0 }
+}
