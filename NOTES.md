@@ -15,3 +15,12 @@
 5. More budget never gives me a worse best score.
 6. The layouts that I'm offered differ from each other, and the best comes first.
 7. I'm refused only if I give no pictures, or more than the frame has room for.
+
+## Other rules
+- A cut goes where the pictures' shapes put it. Importance decides which tree wins, and no picture is cropped just to give another more area. So two pictures of the same shape and limit, alone in a frame, share it equally whatever their importance.
+- When a tree's shape isn't the frame's, pictures with higher crop limits take more of the cropping.
+- A crop that's exactly at its limit is acceptable. Rounding to whole pixels counts as cropping, so a limit of 0 needs a tile of exactly the picture's proportions.
+- Pictures are never rotated, and their order in the list doesn't say where they go.
+- A budget of 0 gives a plain grid, which is acceptable only if it keeps to the limits.
+- Only the best score is sure not to fall with more budget. A better layout replaces all that are like it, so the others can change or become fewer.
+- Of two layouts with the same score, the one that was found first comes first.
