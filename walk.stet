@@ -39,7 +39,11 @@ pub fn Walk.propose(edit self, pictures: [Picture], frame: Frame) -> Tree {
 
   // With few pictures, every single change to an acceptable tree may break a crop limit. Several
   // changes at once can reach the next acceptable one.
-  while @rng.chance(min(0.7, 3.0 / F64(pictures.size))) { change(edit tree, edit @rng) }
+  for _ in 0..2 * pictures.size {
+    if not @rng.chance(min(0.7, 3.0 / F64(pictures.size))) { break }
+    change(edit tree, edit @rng)
+  }
+
   tree
 }
 
