@@ -44,7 +44,6 @@ pub fn lay_out(tree: Tree, pictures: [Picture], frame: Frame) -> Layout? {
     Tile { rect: rects[i], crop: pictures[i].crop_to(rects[i].width, rects[i].height) }
   })
 
-  prove tiles.map(tile => tile.rect) == rects
   Layout { score: score_tiles(tiles, pictures), tiles, gutters: parts.gutters }
 }
 

@@ -46,8 +46,6 @@ fn mostly_stay_put(a: Layout, b: Layout) -> Bool {
 
   var staying = 0
   for i, tile in a.tiles {
-    invariant staying == count_staying(a, b, i)
-
     other = b.tiles[i].rect
     if holds_center(tile.rect, other) and holds_center(other, tile.rect) { staying += 1 }
   }

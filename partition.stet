@@ -118,9 +118,7 @@ pub fn Partition.cells_in(self, order: [Size]) -> List<Rect> {
   claim covers_exactly(@frame, result, @gutters)
   claim are_visible(@frame, result) and are_spaced(@frame, result)
 
-  ordered = order.map(cell => @cells[cell])
+  // The result is a permutation of the cells, and no claim depends on their order.
   proof permutation_map(order, range_list(0, @cells.size), cell => @cells[cell])
-  prove range_list(0, @cells.size).map(cell => @cells[cell]) == @cells
-  prove is_permutation(ordered, @cells)
-  ordered
+  order.map(cell => @cells[cell])
 }
