@@ -49,8 +49,9 @@ pub type Extent {
 pub fn Extent.of(picture: Picture) -> Extent {
   aspect = picture.aspect()
 
-  // A limit of 100% would make the widest shape infinite. This only steers where cuts go.
-  kept = F64(100 - min(picture.max_crop_percent, 99)) / 100.0
+  // A limit of 100% would make the widest shape infinite. No tile keeps less than 2^-62 of a
+  // picture, so a smaller share stands in for nothing.
+  kept = max(F64(100 - picture.max_crop_percent) / 100.0, 1e-19)
   Extent {
     natural: Shape { aspect },
     narrowest: Shape { aspect: aspect * kept },
