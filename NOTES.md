@@ -19,6 +19,7 @@
 ## Other rules
 - A cut goes where the pictures' shapes put it. Importance decides which tree wins, and no picture is cropped just to give another more area. So two pictures of the same shape and limit, alone in a frame, share it equally whatever their importance.
 - When a tree's shape isn't the frame's, pictures with higher crop limits take more of the cropping.
+- A cut is rounded to the nearest pixel, unless that breaks a crop limit and another pixel might not. It doesn't look ahead to how the cuts inside its parts will round.
 - A crop that's exactly at its limit is acceptable. Rounding to whole pixels counts as cropping, so a limit of 0 needs a tile of exactly the picture's proportions.
 - Pictures are never rotated, and their order in the list doesn't say where they go.
 - A budget of 0 gives a plain grid, which is acceptable only if it keeps to the limits.

@@ -3,7 +3,7 @@
 import ./partition { Frame, Gutter, Partition, Rect }
 import ./picture { Crop, Picture }
 import ./score { score_tiles }
-import ./shape { Extent, share_room }
+import ./shape { Extent, place_cut }
 import ./tree { Tree }
 
 // Where one picture goes, and the cropping that it needs there.
@@ -62,7 +62,7 @@ fn measure_parts(tree: Tree, pictures: [Picture], gutter: Int) -> List<(Extent, 
   parts
 }
 
-// Goes down the tree, and makes each cut at the pixel nearest to where its parts would have it.
+// Goes down the tree, and makes each cut where its parts would have it.
 fn cut_frame(tree: Tree, pictures: [Picture], frame: Frame) -> Partition? {
   claim if result is some(parts) {
     parts.frame == frame and parts.cells.size == tree.cell_of.size
@@ -79,8 +79,8 @@ fn cut_frame(tree: Tree, pictures: [Picture], frame: Frame) -> Partition? {
     if least > most { return none }
 
     across = cell.span(cut.direction.turned())
-    ideal = share_room(first, second, cut.direction, F64(room), F64(across))
-    parts.cut(cut.cell, cut.direction, ideal.round().to_int_clamped(least, most))
+    wanted = place_cut(first, second, cut.direction, F64(room), F64(across))
+    parts.cut(cut.cell, cut.direction, wanted.to_int_clamped(least, most))
   }
 
   parts

@@ -82,18 +82,40 @@ pub fn Extent.min_span(self, direction: Direction) -> Int {
   if direction is :vertical { @min_width } else { @min_height }
 }
 
+// Returns the fewest and the most whole pixels that the subtree can span within its crop limits, on
+// the side that a cut in this direction divides.
+fn Extent.allowed_spans(self, direction: Direction, across: F64) -> (F64, F64) {
+  (narrow, wide) = (@narrowest.span(direction, across), @widest.span(direction, across))
+  (shortest, longest) = if direction is :vertical { (narrow, wide) } else { (wide, narrow) }
+
+  // A crop may be exactly at its limit, so a float's error mustn't rule that pixel out.
+  ((shortest * (1.0 - 1e-14)).ceil(), (longest * (1.0 + 1e-14)).floor())
+}
+
 // Returns how many of `room` pixels go to the first of two parts, on a cut that's `across` long.
-//
-// Each part gets its natural span. What's left over, or lacking, is shared by how far each can give
-// before its pictures reach their crop limits. So neither passes its limits while the other could
-// still give.
-pub fn share_room(
+// That's the whole number nearest to its share, of those that the crop limits allow if there are
+// any.
+pub fn place_cut(
   first: Extent,
   second: Extent,
   direction: Direction,
   room: F64,
   across: F64,
 ) -> F64 {
+  nearest = share_room(first, second, direction, room, across).round()
+  (first_least, first_most) = first.allowed_spans(direction, across)
+  (second_least, second_most) = second.allowed_spans(direction, across)
+  least = max(first_least, room - second_most)
+  most = min(first_most, room - second_least)
+  if least <= most { min(max(nearest, least), most) } else { nearest }
+}
+
+// Returns the first part's share of the room, which may be a fraction.
+//
+// Each part gets its natural span. What's left over, or lacking, is shared by how far each can give
+// before its pictures reach their crop limits. So neither passes its limits while the other could
+// still give.
+fn share_room(first: Extent, second: Extent, direction: Direction, room: F64, across: F64) -> F64 {
   first_span = first.natural.span(direction, across)
   second_span = second.natural.span(direction, across)
   spare = room - first_span - second_span

@@ -1,6 +1,7 @@
 // Checks the rules from a caller's side, by painting pixels and with none of the package's helpers.
 
 import collage { Frame, Layout, Outcome, Picture, Rect, arrange }
+import ./helpers { is_within_limit }
 
 type Side = Int where 1 <= it <= 40
 type Small = Int where 1 <= it <= 5
@@ -50,20 +51,15 @@ fn expect_one_gutter_between_neighbors(layout: Layout, frame: Frame) {
   expect_each_pixel_painted_once(Layout { tiles: grown, gutters: [], score: 0 }, larger)
 }
 
-// Scales the picture until it covers the rectangle, and asks whether enough of it shows.
-fn is_within_limit(picture: Picture, rect: Rect) -> Bool {
-  a = i128(picture.width * rect.height)
-  b = i128(picture.height * rect.width)
-  100 * min(a, b) >= i128(100 - picture.max_crop_percent) * max(a, b)
-}
-
 fn expect_honest_crops(outcome: Outcome, pictures: [Picture]) {
   for layout in layouts_of(outcome) {
     expect layout.tiles.size == pictures.size
 
     var are_all_within = true
     for i, tile in layout.tiles {
-      if not is_within_limit(pictures[i], tile.rect) { are_all_within = false }
+      if not is_within_limit(pictures[i], tile.rect.width, tile.rect.height) {
+        are_all_within = false
+      }
 
       window = tile.crop.centered()
       shown = window.width * F64(pictures[i].width) / (window.height * F64(pictures[i].height))
