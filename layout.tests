@@ -1,3 +1,4 @@
+import random { Rng }
 import ./partition { Direction }
 import ./tree { Cut }
 
@@ -59,4 +60,49 @@ test "a picture that may lose everything takes the misfit, however long the fram
   frame = Frame { width: 17, height: each(100, 1291, 0x7fff_ffff) }
   layout = lay_out(tree, pictures, frame) else panic("the tree fits")
   expect layout.tiles[0].rect.height == 11 and layout.score >= 0
+}
+
+// Returns a picture that loses up to half of itself in the cell, and whose limit is a point above
+// that, or else 100.
+fn picture_for(cell: Rect, edit rng: Rng) -> Picture {
+  lost = if rng.chance(0.3) { 0 } else { rng.between(1, 50) }
+  max_crop_percent = if rng.chance(0.1) { 100 } else { lost + 1 }
+  if rng.chance(0.5) {
+    Picture { width: cell.width * 100, height: cell.height * (100 - lost), max_crop_percent }
+  } else {
+    Picture { width: cell.width * (100 - lost), height: cell.height * 100, max_crop_percent }
+  }
+}
+
+// The cuts are made first, anywhere, and the pictures are chosen to suit them. So the limits are
+// known to be possible without asking `lay_out`. Cells are large, so that rounding costs far less
+// than the spare point.
+test "a tree keeps to its limits if cuts made by hand do with a point to spare" (seed: Int) {
+  var rng = random.new(seed)
+  least = 10_000
+  frame = Frame {
+    width: rng.between(least, 50 * least),
+    height: rng.between(least, 50 * least),
+    gutter: rng.between(0, least / 10),
+  }
+
+  var by_hand = Partition(frame), cuts = List<Cut>()
+  for _ in 0..rng.below(30) {
+    cut = Cut { cell: rng.below(by_hand.cells.size), direction: Direction.all[rng.below(2)] }
+    room = by_hand.cells[cut.cell].span(cut.direction) - frame.gutter
+    if room < 2 * least { continue }
+    by_hand.cut(cut.cell, cut.direction, rng.between(least, room - least))
+    cuts.push(cut)
+  }
+
+  var cell_of: List<Size> = List.filled_by(cuts.size + 1, cell => cell)
+  rng.shuffle(edit cell_of)
+  var pictures = List<Picture>(), picture_in: List<Size> = List.filled(cell_of.size, 0)
+  for i, cell in cell_of {
+    pictures.push(picture_for(by_hand.cells[cell], edit rng))
+    picture_in[cell] = i
+  }
+
+  layout = lay_out(Tree(cuts, picture_in), pictures, frame) else panic("the tree fits")
+  expect layout.score >= 0
 }

@@ -2,6 +2,7 @@
 // trying every pixel, with none of the package's shapes or trees.
 
 import collage { Frame, Picture, arrange }
+import random
 import ./helpers { is_within_limit }
 
 // True if some straight cuts give each picture a tile within its limit.
@@ -79,4 +80,27 @@ test "any two pictures keep their limits just when some cut lets them" (
   gutter: Gap,
 ) {
   expect_acceptable_if_possible([first, second], Frame { width, height, gutter })
+}
+
+// A cut doesn't foresee how the next one will round, so this allows two points more than needed.
+test "three photos keep their limits wherever some cuts would keep stricter ones" {
+  var rng = random.new(each(0..4)), possible = 0
+  shapes = [(3, 2), (2, 3), (4, 3), (3, 4), (1, 1), (16, 9), (3, 1)]
+  for _ in 0..10 {
+    var strict = List<Picture>()
+    for _ in 0..3 {
+      (width, height) = shapes[rng.below(shapes.size)]
+      strict.push(Picture { width, height, max_crop_percent: rng.below(30) })
+    }
+
+    frame = Frame { width: rng.between(300, 500), height: rng.between(300, 500), gutter: 4 }
+    if not can_keep_limits(strict, frame.width, frame.height, frame.gutter) { continue }
+
+    possible += 1
+    pictures =
+      strict.map(photo => Picture { ..photo, max_crop_percent: photo.max_crop_percent + 2 })
+    expect arrange(pictures, frame, seed: 1, budget: 1000) is :acceptable(_)
+  }
+
+  expect possible >= 3
 }
