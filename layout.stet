@@ -18,8 +18,8 @@ pub data Layout {
   score: Int,
 }
 
-// True if the tiles and gutters cover the frame exactly, with an unstretched picture in each tile,
-// and the score's sign says whether the crop limits are kept.
+// True if the tiles and gutters cover the frame exactly, with one gutter between neighbors and an
+// unstretched picture in each tile, and the score's sign says whether the crop limits are kept.
 pub spec fn Layout.is_sound(self, pictures: [Picture], frame: Frame) -> Bool {
   rects = @tiles.map(tile => tile.rect)
   @tiles.size == pictures.size
@@ -27,6 +27,8 @@ pub spec fn Layout.is_sound(self, pictures: [Picture], frame: Frame) -> Bool {
     and partition.are_visible(frame, rects)
     and partition.are_even(frame, @gutters)
     and partition.are_spaced(frame, rects)
+    and partition.are_snug(frame, rects)
+    and partition.avoid_the_edges(frame, @gutters)
     and (@score >= 0) == score.respects_limits(@tiles, pictures)
     and every i, tile in @tiles {
       picture.fills_unstretched(pictures[i], tile.crop, tile.rect.width, tile.rect.height)

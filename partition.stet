@@ -30,6 +30,8 @@ pub type Partition {
   claim are_visible(@frame, @cells)
   claim are_even(@frame, @gutters)
   claim are_spaced(@frame, @cells)
+  claim are_snug(@frame, @cells)
+  claim avoid_the_edges(@frame, @gutters)
 
 pub spec fn Rect.holds(self, x: Int, y: Int) -> Bool {
   @x <= x < @x + @width and @y <= y < @y + @height
@@ -71,6 +73,28 @@ spec fn are_apart(a: Rect, b: Rect, gap: Int) -> Bool {
     or b.x + b.width + gap <= a.x
     or a.y + a.height + gap <= b.y
     or b.y + b.height + gap <= a.y
+}
+
+// Once each cell takes in a gutter's width to its right and below, the cells alone fill a frame
+// that's one gutter larger. So they reach every edge, and no gap between them is two gutters wide.
+pub spec fn are_snug(frame: Frame, cells: [Rect]) -> Bool {
+  gap = frame.gutter
+  every x: Int, y: Int {
+    cells.count(cell => {
+      cell.x <= x < cell.x + cell.width + gap and cell.y <= y < cell.y + cell.height + gap
+    }) == if 0 <= x < frame.width + gap and 0 <= y < frame.height + gap { 1 } else { 0 }
+  }
+}
+
+// No gutter runs along the frame's edge, though its ends may touch it.
+pub spec fn avoid_the_edges(frame: Frame, gutters: [Gutter]) -> Bool {
+  every gutter in gutters {
+    rect = gutter.rect
+    match gutter.direction {
+      :vertical => 0 < rect.x and rect.x + rect.width < frame.width
+      :horizontal => 0 < rect.y and rect.y + rect.height < frame.height
+    }
+  }
 }
 
 // Returns the length of the side that a cut in this direction divides.
@@ -116,7 +140,7 @@ pub fn Partition.cells_in(self, order: [Size]) -> List<Rect> {
   proved require is_permutation(order, range_list(0, @cells.size))
   claim result.size == order.size
   claim covers_exactly(@frame, result, @gutters)
-  claim are_visible(@frame, result) and are_spaced(@frame, result)
+  claim are_visible(@frame, result) and are_spaced(@frame, result) and are_snug(@frame, result)
 
   // The result is a permutation of the cells, and no claim depends on their order.
   proof permutation_map(order, range_list(0, @cells.size), cell => @cells[cell])

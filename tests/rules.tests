@@ -121,6 +121,14 @@ test "numbers of any size give honest crops, and areas that add up" (
   for layout in layouts_of(outcome) {
     rects = layout.tiles.map(tile => tile.rect) + layout.gutters.map(gutter => gutter.rect)
     expect rects.sum(rect => rect.width * rect.height) == frame.width * frame.height
+
+    // A doubled gutter, or one along the edge, would leave part of the larger frame uncovered.
+    var grown_area: i128 = 0
+    for tile in layout.tiles {
+      grown_area += i128(tile.rect.width + frame.gutter) * i128(tile.rect.height + frame.gutter)
+    }
+
+    expect grown_area == i128(frame.width + frame.gutter) * i128(frame.height + frame.gutter)
   }
 }
 
