@@ -1,6 +1,8 @@
 // Lays a tree of cuts out in a frame, in whole pixels.
 
-import ./partition { Frame, Gutter, Partition, Rect }
+must not panic
+
+import ./partition { Frame, Gutter, GutterWidth, Partition, Rect }
 import ./picture { Crop, Picture }
 import ./score { score_tiles }
 import ./shape { Extent, place_cut }
@@ -51,7 +53,10 @@ pub fn lay_out(tree: Tree, pictures: [Picture], frame: Frame) -> Layout? {
 
 // Goes up the tree, and returns the extents of the two parts of each cut, from the last cut to the
 // first.
-fn measure_parts(tree: Tree, pictures: [Picture], gutter: Int) -> List<(Extent, Extent)> {
+fn measure_parts(tree: Tree, pictures: [Picture], gutter: GutterWidth) -> List<(Extent, Extent)> {
+  require pictures.size == tree.cell_of.size
+  claim result.size == tree.cuts.size
+
   var extents = List.filled(pictures.size, Extent.of(pictures[0]))
   for i, cell in tree.cell_of { extents[cell] = Extent.of(pictures[i]) }
 
@@ -66,6 +71,7 @@ fn measure_parts(tree: Tree, pictures: [Picture], gutter: Int) -> List<(Extent, 
 
 // Goes down the tree, and makes each cut where its parts would have it.
 fn cut_frame(tree: Tree, pictures: [Picture], frame: Frame) -> Partition? {
+  require pictures.size == tree.cell_of.size
   claim if result is some(parts) {
     parts.frame == frame and parts.cells.size == tree.cell_of.size
   }

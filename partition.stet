@@ -106,7 +106,7 @@ pub fn Rect.span(self, direction: Direction) -> Int {
 }
 
 // Returns the part of a rectangle that's `span` long, and begins `offset` along the divided side.
-fn Rect.strip(self, direction: Direction, offset: Int, span: Int) -> Rect {
+inline fn Rect.strip(self, direction: Direction, offset: Int, span: Int) -> Rect {
   match direction {
     :vertical => Rect { ..self, x: @x + offset, width: span }
     :horizontal => Rect { ..self, y: @y + offset, height: span }

@@ -32,6 +32,8 @@ pub fn score_tiles(tiles: [Tile], pictures: [Picture]) -> Int {
 
 // Returns the sum of the shares that pictures lose beyond their limits, or none if none does.
 fn overcrop(tiles: [Tile], pictures: [Picture]) -> F64? {
+  require tiles.size == pictures.size
+
   var excess: F64? = none
   for i, tile in tiles {
     if pictures[i].allows(tile.crop) { continue }
@@ -43,6 +45,8 @@ fn overcrop(tiles: [Tile], pictures: [Picture]) -> F64? {
 
 // Returns the mean of the pictures' costs, weighted by importance.
 fn cost(tiles: [Tile], pictures: [Picture]) -> F64 {
+  require tiles.size == pictures.size
+
   var total_area = 0.0, total_importance = 0.0
   for i, tile in tiles {
     total_area += area(tile)

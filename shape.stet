@@ -1,6 +1,6 @@
 // The shape that a subtree takes, worked out from the shapes of its parts.
 
-import ./partition { Direction }
+import ./partition { Direction, GutterWidth }
 import ./picture { Picture }
 
 // Gutters don't scale with the pictures, so a subtree has no one aspect ratio. But at every size,
@@ -32,6 +32,10 @@ fn Shape.joined(self, other: Shape, direction: Direction, gutter: F64) -> Shape 
   }
 }
 
+// No frame has a side this long, so it stands for any span that's as long or longer.
+pub const too_long = 0x8000_0000
+type MinSpan = Int where 1 <= it <= too_long
+
 // The shapes that a subtree can take.
 pub type Extent {
   // With nothing cropped.
@@ -42,8 +46,8 @@ pub type Extent {
   widest: Shape,
 
   // With one pixel for every picture.
-  min_width: Int,
-  min_height: Int,
+  min_width: MinSpan,
+  min_height: MinSpan,
 }
 
 pub fn Extent.of(picture: Picture) -> Extent {
@@ -61,7 +65,7 @@ pub fn Extent.of(picture: Picture) -> Extent {
   }
 }
 
-pub fn Extent.joined(self, other: Extent, direction: Direction, gutter: Int) -> Extent {
+pub fn Extent.joined(self, other: Extent, direction: Direction, gutter: GutterWidth) -> Extent {
   (min_width, min_height) = match direction {
     :vertical => (@min_width + gutter + other.min_width, max(@min_height, other.min_height))
     :horizontal => (max(@min_width, other.min_width), @min_height + gutter + other.min_height)
@@ -71,14 +75,14 @@ pub fn Extent.joined(self, other: Extent, direction: Direction, gutter: Int) -> 
     natural: @natural.joined(other.natural, direction, F64(gutter)),
     narrowest: @narrowest.joined(other.narrowest, direction, F64(gutter)),
     widest: @widest.joined(other.widest, direction, F64(gutter)),
-    min_width,
-    min_height,
+    min_width: min(min_width, too_long),
+    min_height: min(min_height, too_long),
   }
 }
 
 // Returns the fewest pixels that the subtree needs on the side that a cut in this direction
 // divides.
-pub fn Extent.min_span(self, direction: Direction) -> Int {
+pub fn Extent.min_span(self, direction: Direction) -> MinSpan {
   if direction is :vertical { @min_width } else { @min_height }
 }
 

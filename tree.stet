@@ -17,6 +17,7 @@ pub type Tree {
 }
   claim @cell_of.size == @cuts.size + 1
   claim is_permutation(@cell_of, range_list(0, @cell_of.size))
+  claim every k, cut in @cuts { cut.cell <= k }
 
 // Makes a tree from its cuts and the picture in each of its cells.
 pub fn Tree.new(take cuts: List<Cut>, picture_in: [Size]) -> Tree {
