@@ -5,7 +5,7 @@
 // and the second part is cell k + 1. So a loop over the cuts goes down the tree, a loop in reverse
 // goes up it, and no tree is too deep for the stack.
 
-import ./partition { Direction }
+import ./partition { Direction, Frame }
 
 pub data Cut { cell: Size, direction: Direction }
 
@@ -19,11 +19,37 @@ pub type Tree {
   claim is_permutation(@cell_of, range_list(0, @cell_of.size))
   claim every k, cut in @cuts { cut.cell <= k }
 
+// The fewest pixels that a cell needs on the side that a cut in this direction divides, for the
+// cuts from number `next` on to leave a pixel in every part.
+pub spec fn needed_span(
+  cuts: [Cut],
+  next: Int,
+  cell: Int,
+  direction: Direction,
+  gutter: Int,
+) -> Int {
+  claim if gutter >= 0 { result >= 1 }
+  decreases max(cuts.size - next, 0)
+
+  cut = cuts.get(next) else return 1
+  kept = needed_span(cuts, next + 1, cell, direction, gutter)
+  if cut.cell != cell { return kept }
+
+  beyond = needed_span(cuts, next + 1, next + 1, direction, gutter)
+  if cut.direction == direction { kept + gutter + beyond } else { max(kept, beyond) }
+}
+
+// True if the frame has room for the tree's gutters, and a pixel for each picture.
+pub spec fn Tree.fits(self, frame: Frame) -> Bool {
+  needed_span(@cuts, 0, 0, :vertical, frame.gutter) <= frame.width
+    and needed_span(@cuts, 0, 0, :horizontal, frame.gutter) <= frame.height
+}
+
 // Makes a tree from its cuts and the picture in each of its cells.
 pub fn Tree.new(take cuts: List<Cut>, picture_in: [Size]) -> Tree {
   require picture_in.size == cuts.size + 1
   require every k, cut in cuts { cut.cell <= k }
-  claim result.cell_of.size == picture_in.size
+  claim result.cuts == old cuts and result.cell_of.size == picture_in.size
 
   cells: List<Size> = List.filled_by(picture_in.size, cell => cell)
   Tree { cuts, cell_of: cells.sorted_by(cell => picture_in[cell]) }
