@@ -1,20 +1,24 @@
 // The trees that a search starts from.
 
+part proofs/grid
+
 import random { Rng }
-import ./partition { Direction, Frame }
+import ./partition { Direction, Frame, Length }
 import ./picture { Picture }
-import ./tree { Cut, Tree }
+import ./tree { Cut, Tree, needed_span }
 
 // Returns the most pictures that the frame has room for, at one pixel each.
 pub fn capacity(frame: Frame) -> Int {
   most_along(frame.width, frame) * most_along(frame.height, frame)
 }
 
-fn most_along(side: Int, frame: Frame) -> Int { (side + frame.gutter) / (1 + frame.gutter) }
+fn most_along(side: Length, frame: Frame) -> Length { (side + frame.gutter) / (1 + frame.gutter) }
 
 // Returns rows of pictures. It takes no notice of their shapes, but it always fits the frame.
 pub fn grid(count: Size, frame: Frame) -> Tree {
   require 1 <= count <= capacity(frame)
+  claim result.cell_of.size == count and result.fits(frame)
+  claim never panics
 
   fewest_rows = count.ceil_div(most_along(frame.width, frame))
   most_rows = min(count, most_along(frame.height, frame))
@@ -24,6 +28,7 @@ pub fn grid(count: Size, frame: Frame) -> Tree {
   var cuts = List<Cut>()
   for row in 0..rows - 1 { cuts.push(Cut { cell: row, direction: :horizontal }) }
   for cell in rows..count { cuts.push(Cut { cell: cell % rows, direction: :vertical }) }
+  proof grid_fits(cuts, rows, most_along(frame.width, frame), frame)
   Tree(cuts, List.filled_by(count, cell => cell))
 }
 
