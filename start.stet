@@ -18,7 +18,6 @@ fn most_along(side: Length, frame: Frame) -> Length { (side + frame.gutter) / (1
 pub fn grid(count: Size, frame: Frame) -> Tree {
   require 1 <= count <= capacity(frame)
   claim result.cell_of.size == count and result.fits(frame)
-  claim never panics
 
   fewest_rows = count.ceil_div(most_along(frame.width, frame))
   most_rows = min(count, most_along(frame.height, frame))
@@ -36,9 +35,23 @@ pub fn grid(count: Size, frame: Frame) -> Tree {
 // got its fair area.
 data Group { members: List<Size>, aspect: F64 }
 
+spec fn Group.is_among(self, pictures: [Picture]) -> Bool {
+  @members.size >= 1 and every i in @members { i < pictures.size }
+}
+
+// True if the cuts have made a cell for each group, and the groups hold as many pictures as there
+// are.
+spec fn share_out(groups: [Group], cuts: [Cut], pictures: [Picture]) -> Bool {
+  groups.size == cuts.size + 1
+    and groups.sum(group => group.members.size) == pictures.size
+    and (every group in groups { group.is_among(pictures) })
+    and every k, cut in cuts { cut.cell <= k }
+}
+
 // Returns a random tree in which areas roughly follow importance. It may not fit the frame.
 pub fn sketch(pictures: [Picture], frame: Frame, edit rng: Rng) -> Tree {
   require not pictures.is_empty()
+  claim result.cell_of.size == pictures.size
 
   var members: List<Size> = List.filled_by(pictures.size, i => i)
   rng.shuffle(edit members)
@@ -46,7 +59,13 @@ pub fn sketch(pictures: [Picture], frame: Frame, edit rng: Rng) -> Tree {
   var groups: List<Group> = [Group { members, aspect: F64(frame.width) / F64(frame.height) }]
   var cuts = List<Cut>()
   for cell in 0..pictures.size {
+    invariant share_out(groups, cuts, pictures)
+    invariant cell <= groups.size and every i in 0..cell { groups[i].members.size == 1 }
+
+    prove cell < groups.size
     while groups[cell].members.size > 1 {
+      invariant share_out(groups, cuts, pictures)
+      invariant cell < groups.size and every i in 0..cell { groups[i].members.size == 1 }
       decreases groups[cell].members.size
 
       direction = groups[cell].longer_way(pictures)
@@ -61,6 +80,8 @@ pub fn sketch(pictures: [Picture], frame: Frame, edit rng: Rng) -> Tree {
 
 // Returns the cut that brings the cell nearer to the typical shape of its pictures.
 fn Group.longer_way(self, pictures: [Picture]) -> Direction {
+  proved require @is_among(pictures)
+
   var log_sum = 0.0
   for i in @members { log_sum += pictures[i].aspect().ln() }
   if @aspect.ln() > log_sum / F64(@members.size) { :vertical } else { :horizontal }
@@ -69,7 +90,9 @@ fn Group.longer_way(self, pictures: [Picture]) -> Direction {
 // Keeps about `share` of the group's importance, and returns the rest. Neither part is empty.
 fn Group.split(edit self, pictures: [Picture], direction: Direction, share: F64) -> Group {
   require @members.size >= 2
-  claim @members.size < old @members.size
+  proved require @is_among(pictures)
+  claim @members.size + result.members.size == old @members.size
+  claim @is_among(pictures) and result.is_among(pictures)
 
   whole = @importance(pictures)
   var size = 1, taken = F64(pictures[@members[0]].importance)
@@ -91,6 +114,8 @@ fn Group.shrink(edit self, direction: Direction, share: F64) {
 }
 
 fn Group.importance(self, pictures: [Picture]) -> F64 {
+  proved require @is_among(pictures)
+
   var total = 0.0
   for i in @members { total += F64(pictures[i].importance) }
   total

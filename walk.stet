@@ -4,6 +4,8 @@
 // less and less willing to go on from a change that scored worse. A walk is never told the budget,
 // so a longer search tries all that a shorter one does. To keep that, don't cool by the budget.
 
+must not panic
+
 import random { Rng }
 import ./partition { Frame }
 import ./picture { Picture }
@@ -17,14 +19,17 @@ pub type Walk {
   rng: Rng,
 
   // The tree that the next change is made to, and its score.
-  tree: Tree,
+  pub readonly tree: Tree,
   score: Int,
 
   step_in_round: Int = 0,
   round_steps: Int,
 }
+  claim 0 <= @step_in_round < @round_steps
 
 pub fn Walk.new(take tree: Tree, score: Int, seed: Int) -> Walk {
+  claim result.tree == old tree
+
   count = tree.cell_of.size
   round_steps = count * min(5 * count, 100)
   Walk { rng: random.new(seed), tree, score, round_steps }
@@ -32,6 +37,9 @@ pub fn Walk.new(take tree: Tree, score: Int, seed: Int) -> Walk {
 
 // Returns the next tree to try.
 pub fn Walk.propose(edit self, pictures: [Picture], frame: Frame) -> Tree {
+  require pictures.size == @tree.cell_of.size
+  claim result.cell_of.size == pictures.size and @tree == old @tree
+
   if @step_in_round == 0 { return start.sketch(pictures, frame, edit @rng) }
 
   var tree = copy @tree
@@ -49,7 +57,10 @@ pub fn Walk.propose(edit self, pictures: [Picture], frame: Frame) -> Tree {
 
 // Takes the proposed tree and its score, which is none if it didn't fit the frame.
 pub fn Walk.advance(edit self, take tree: Tree, score: Int?) {
-  if score is some(new_score) and (@step_in_round == 0 or @score - new_score <= @draw_tolerance()) {
+  claim @tree == old tree or @tree == old @tree
+
+  if score is some(new_score)
+      and (@step_in_round == 0 or i128(@score) - i128(new_score) <= @draw_tolerance()) {
     @tree = tree
     @score = new_score
   }
@@ -58,7 +69,7 @@ pub fn Walk.advance(edit self, take tree: Tree, score: Int?) {
   if @step_in_round == @round_steps {
     // Rounds grow, so that a large budget is spent on slower cooling and not just on restarts.
     @step_in_round = 0
-    @round_steps += @round_steps.ceil_div(10)
+    @round_steps = @round_steps.saturating_add(@round_steps.ceil_div(10))
   }
 }
 
@@ -71,6 +82,8 @@ fn Walk.draw_tolerance(edit self) -> Int {
 
 // Makes one random change, if the tree has any cuts.
 fn change(edit tree: Tree, edit rng: Rng) {
+  claim tree.cell_of.size == old tree.cell_of.size
+
   if tree.cuts.is_empty() { return }
 
   count = tree.cell_of.size
