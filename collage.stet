@@ -9,6 +9,9 @@
 
 pub module
 
+// This covers every module that's imported from here, so a valid request always gets its answer.
+must not panic
+
 import ./layout
 import ./partition
 import ./picture
@@ -38,9 +41,11 @@ pub type Count = shortlist.Count
 // The number of trees to try. The time for each is about in proportion to the number of pictures.
 pub type Budget = Int where it >= 0
 
+pub type Layouts = List<Layout> where it.size >= 1
+
 pub type Outcome =
   // One or more distinct layouts that keep to every crop limit, with the best first.
-  | acceptable(List<Layout>)
+  | acceptable(Layouts)
   // Every layout that was tried crops some picture beyond its limit. This one came closest.
   | overcropped(Layout)
 
@@ -72,7 +77,14 @@ pub fn arrange(
   budget: Budget,
   count: Count = 5,
 ) -> Outcome fails Problem {
+  claim never panics
+  claim terminates
   claim fails == (pictures.is_empty() or pictures.size > most_pictures(frame))
+  claim if pictures.is_empty() { fails :no_pictures }
+  claim if pictures.size > most_pictures(frame) {
+    fails :too_many_pictures(most) and most == most_pictures(frame)
+  }
+
   claim if succeeds and result is :acceptable(layouts) {
     1 <= layouts.size <= count and shortlist.are_ranked(layouts) and shortlist.are_distinct(layouts)
   }
@@ -107,6 +119,8 @@ pub spec fn most_pictures(frame: Frame) -> Int {
 
 // The layouts are ranked, so those that keep to the limits come first.
 fn outcome_of(layouts: [Layout]) -> Outcome {
+  require layouts.size >= 1
+
   size = layouts.find_where(kept => kept.score < 0) else layouts.size
   if size == 0 { :overcropped(layouts[0]) } else { :acceptable(copy layouts[..size]) }
 }

@@ -1,7 +1,5 @@
 // Lays a tree of cuts out in a frame, in whole pixels.
 
-must not panic
-
 import ./partition { Frame, Gutter, GutterWidth, Partition, Rect }
 import ./picture { Crop, Picture }
 import ./score { score_tiles }

@@ -32,8 +32,17 @@ spec fn spans_match(a: Layout, b: Layout, direction: Direction) -> Bool {
   }
 }
 
+// True if a layout's numbers are small enough to compare, as they are in any frame.
+pub spec fn is_in_range(layout: Layout) -> Bool {
+  every tile in layout.tiles {
+    0 <= tile.rect.x < tile.rect.x + tile.rect.width <= 0x7fff_ffff
+      and 0 <= tile.rect.y < tile.rect.y + tile.rect.height <= 0x7fff_ffff
+  }
+}
+
 pub fn are_alike(a: Layout, b: Layout) -> Bool {
   require a.tiles.size == b.tiles.size
+  proved require is_in_range(a) and is_in_range(b)
   claim result == look_alike(a, b)
 
   mostly_stay_put(a, b) or (have_same_spans(a, b, :vertical) and have_same_spans(a, b, :horizontal))
@@ -42,6 +51,7 @@ pub fn are_alike(a: Layout, b: Layout) -> Bool {
 // True for a small change: more than half of the pictures have their centers where they were.
 fn mostly_stay_put(a: Layout, b: Layout) -> Bool {
   require a.tiles.size == b.tiles.size
+  proved require is_in_range(a) and is_in_range(b)
   claim result == (2 * count_staying(a, b, a.tiles.size) > a.tiles.size)
 
   var staying = 0
@@ -53,7 +63,7 @@ fn mostly_stay_put(a: Layout, b: Layout) -> Bool {
   2 * staying > a.tiles.size
 }
 
-fn holds_center(rect: Rect, other: Rect) -> Bool {
+inline fn holds_center(rect: Rect, other: Rect) -> Bool {
   0 < 2 * (other.x - rect.x) + other.width < 2 * rect.width
     and 0 < 2 * (other.y - rect.y) + other.height < 2 * rect.height
 }
@@ -62,6 +72,7 @@ fn holds_center(rect: Rect, other: Rect) -> Bool {
 // layout scores the same as its original, so a search would otherwise offer little else.
 fn have_same_spans(a: Layout, b: Layout, direction: Direction) -> Bool {
   require a.tiles.size == b.tiles.size
+  proved require is_in_range(a) and is_in_range(b)
   claim result == spans_match(a, b, direction)
 
   others = sorted_spans(b, direction)

@@ -14,6 +14,7 @@ pub type Search {
   walk: Walk,
 }
   claim every layout in @shortlist.layouts { layout.is_sound(@pictures, @frame) }
+  claim @walk.tree.cell_of.size == @pictures.size
 
 // Returns a search that has only the plain grid so far.
 pub fn Search.new(pictures: [Picture], frame: Frame, seed: Int, count: Count) -> Search {
@@ -22,7 +23,7 @@ pub fn Search.new(pictures: [Picture], frame: Frame, seed: Int, count: Count) ->
   claim result.shortlist.capacity == count
 
   grid = start.grid(pictures.size, frame)
-  layout = lay_out(grid, pictures, frame) else panic("a grid fits any frame that has the capacity")
+  layout = lay_out(grid, pictures, frame) else never
   walk = Walk(grid, layout.score, seed)
   Search { pictures, frame, shortlist: Shortlist(count, layout), walk }
 }

@@ -1,7 +1,7 @@
 // Keeps the best few layouts that differ from each other.
 
 import ./layout { Layout }
-import ./likeness { are_alike, look_alike }
+import ./likeness { are_alike, is_in_range, look_alike }
 
 pub type Count = Int where it >= 1
 
@@ -9,6 +9,9 @@ pub type Shortlist { pub readonly capacity: Count, pub readonly layouts: List<La
   claim 1 <= @layouts.size <= @capacity
   claim are_ranked(@layouts)
   claim are_distinct(@layouts)
+  claim every kept in @layouts {
+    is_in_range(kept) and kept.tiles.size == @layouts[0].tiles.size
+  }
 
 pub spec fn are_ranked(layouts: [Layout]) -> Bool {
   every i in 0..layouts.size, j in i + 1..layouts.size { layouts[i].score >= layouts[j].score }
@@ -19,6 +22,7 @@ pub spec fn are_distinct(layouts: [Layout]) -> Bool {
 }
 
 pub fn Shortlist.new(capacity: Count, take first: Layout) -> Shortlist {
+  proved require is_in_range(first)
   claim result.capacity == capacity and result.layouts == [old first]
 
   Shortlist { capacity, layouts: [first] }
@@ -29,6 +33,7 @@ pub fn Shortlist.best_score(self) -> Int { @layouts[0].score }
 // Keeps a layout unless the list is full of ones as good, or has one as good that's like it. It
 // replaces any worse ones that are like it.
 pub fn Shortlist.offer(edit self, layout: Layout) {
+  proved require is_in_range(layout) and layout.tiles.size == @layouts[0].tiles.size
   claim @best_score() == max((old self).best_score(), layout.score)
   claim every kept in @layouts { kept == layout or (old @layouts).has(kept) }
   claim @capacity == old @capacity

@@ -4,8 +4,6 @@
 // less and less willing to go on from a change that scored worse. A walk is never told the budget,
 // so a longer search tries all that a shorter one does. To keep that, don't cool by the budget.
 
-must not panic
-
 import random { Rng }
 import ./partition { Frame }
 import ./picture { Picture }
