@@ -102,6 +102,8 @@ pub fn arrange(
   claim if succeeds {
     after_steps(Search(pictures, frame, seed, count), budget) is some(last)
       and result.best_score() == last.shortlist.best_score()
+      and last.shortlist.capacity == count
+      and is_outcome_of(result, last.shortlist.layouts)
   }
 
   if pictures.is_empty() { fail :no_pictures }
@@ -115,6 +117,15 @@ pub fn arrange(
 // A row of n pictures needs n pixels and n - 1 gutters, and so does a column.
 pub spec fn most_pictures(frame: Frame) -> Int {
   (1 + (frame.width - 1) / (1 + frame.gutter)) * (1 + (frame.height - 1) / (1 + frame.gutter))
+}
+
+// True if the outcome offers every acceptable one of the ranked layouts, or else holds the first.
+pub spec fn is_outcome_of(outcome: Outcome, ranked: [Layout]) -> Bool {
+  match outcome {
+    :acceptable(layouts) => layouts.is_prefix_of(ranked)
+      and every i, kept in ranked { (kept.score >= 0) == (i < layouts.size) }
+    :overcropped(closest) => ranked.first() == closest and every kept in ranked { kept.score < 0 }
+  }
 }
 
 // The layouts are ranked, so those that keep to the limits come first.

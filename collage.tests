@@ -32,3 +32,9 @@ test "overcropped layouts don't make up the count" {
     arrange([square, square], Frame { width: 200, height: 100 }, seed: 1, budget: 500, count: 5)
   expect outcome is :acceptable([_])
 }
+
+test "two pictures that may be cropped freely are offered both side by side and stacked" {
+  free = Picture { ..square, max_crop_percent: 100 }
+  :acceptable(layouts) = arrange([free, free], page, seed: 1, budget: 50) else panic("no limits")
+  expect layouts.map(layout => layout.gutters[0].direction) == [:vertical, :horizontal]
+}

@@ -1,7 +1,8 @@
 // Rules that compare two calls.
 
-import ./collage { Budget, Count, Frame, Picture, arrange }
-import ./search { Search }
+import ./collage { Budget, Count, Frame, Layout, Outcome, Picture, arrange, most_pictures }
+import ./search { Search, after_steps }
+import ./shortlist { accounts_for }
 
 pub proof fn more_budget_never_worsens_the_best_score(
   pictures: [Picture],
@@ -17,5 +18,64 @@ pub proof fn more_budget_never_worsens_the_best_score(
     short.best_score() <= long.best_score() and (short is :overcropped(_) or long is :acceptable(_))
   } by {
     search.more_steps_never_score_worse(Search(pictures, frame, seed, count), less, more)
+  }
+}
+
+// Each unit of budget tries one more layout. If that's acceptable it's offered, and so are all that
+// were offered before, unless one as good is like it or there are `count` as good.
+pub proof fn no_layout_is_left_out_without_a_reason(
+  pictures: [Picture],
+  frame: Frame,
+  seed: Int,
+  count: Count,
+  less: Budget,
+  more: Budget,
+) {
+  require more == less + 1, 1 <= pictures.size <= most_pictures(frame)
+  claim if arrange(pictures, frame, seed, less, count) returns short
+      and arrange(pictures, frame, seed, more, count) returns long
+      and short is :acceptable(before) {
+    every earlier in before { is_offered_or_beaten(long, count, earlier) }
+  }
+
+  claim if arrange(pictures, frame, seed, more, count) returns long
+      and after_steps(Search(pictures, frame, seed, count), less) is some(so_far)
+      and so_far.next_layout() is some(tried)
+      and tried.score >= 0 {
+    is_offered_or_beaten(long, count, tried)
+  }
+
+  first = Search(pictures, frame, seed, count)
+  search.a_step_accounts_for_every_layout(first, less)
+  if arrange(pictures, frame, seed, more, count) returns long
+      and after_steps(first, more) is some(last) {
+    prove every layout: Layout {
+      if layout.score >= 0 and accounts_for(last.shortlist.layouts, count, layout) {
+        is_offered_or_beaten(long, count, layout)
+      }
+    }
+  }
+}
+
+spec fn is_offered_or_beaten(outcome: Outcome, count: Count, layout: Layout) -> Bool {
+  outcome is :acceptable(layouts) and accounts_for(layouts, count, layout)
+}
+
+// So the outcome is only :overcropped if every layout that was tried is.
+pub proof fn no_layout_that_was_tried_beats_the_best(
+  pictures: [Picture],
+  frame: Frame,
+  seed: Int,
+  count: Count,
+  step: Budget,
+  budget: Budget,
+) {
+  require step < budget, 1 <= pictures.size <= min(most_pictures(frame), Size.max_items())
+  claim if arrange(pictures, frame, seed, budget, count) returns outcome
+      and after_steps(Search(pictures, frame, seed, count), step) is some(so_far)
+      and so_far.next_layout() is some(tried) {
+    tried.score <= outcome.best_score()
+  } by {
+    search.the_best_score_is_never_lost(Search(pictures, frame, seed, count), step, budget)
   }
 }

@@ -1,9 +1,9 @@
 // Lays out each tree that a walk proposes, and keeps the best layouts.
 
-import ./layout { lay_out }
+import ./layout { Layout, lay_out }
 import ./partition { Frame }
 import ./picture { Picture }
-import ./shortlist { Count, Shortlist }
+import ./shortlist { Count, Shortlist, accounts_for }
 import ./start
 import ./walk { Walk }
 
@@ -28,9 +28,24 @@ pub fn Search.new(pictures: [Picture], frame: Frame, seed: Int, count: Count) ->
   Search { pictures, frame, shortlist: Shortlist(count, layout), walk }
 }
 
+// Returns the layout that the next step will try, or none if its tree doesn't fit. It's for claims
+// and tests.
+pub fn Search.next_layout(self) -> Layout? {
+  var walk = copy @walk
+  lay_out(walk.propose(@pictures, @frame), @pictures, @frame)
+}
+
 // Tries one more tree.
 pub fn Search.step(edit self) {
   claim @shortlist.best_score() >= (old self).shortlist.best_score()
+  claim if (old self).next_layout() is some(tried) {
+    accounts_for(@shortlist.layouts, @shortlist.capacity, tried)
+  }
+
+  claim every earlier in old @shortlist.layouts {
+    accounts_for(@shortlist.layouts, @shortlist.capacity, earlier)
+  }
+
   claim @pictures == old @pictures and @frame == old @frame
   claim @shortlist.capacity == old @shortlist.capacity
 
@@ -68,9 +83,32 @@ fn stepped(search: Search) -> Search? {
 
 pub proof fn more_steps_never_score_worse(search: Search, fewer: Int, more: Int) {
   require 0 <= fewer <= more
-  claim if after_steps(search, fewer) is some(short) and after_steps(search, more) is some(long) {
-    short.shortlist.best_score() <= long.shortlist.best_score()
+  claim if after_steps(search, more) is some(long) {
+    after_steps(search, fewer) is some(short)
+      and short.shortlist.best_score() <= long.shortlist.best_score()
   }
 
   if fewer < more { more_steps_never_score_worse(search, fewer, more - 1) }
+}
+
+pub proof fn a_step_accounts_for_every_layout(search: Search, steps: Int) {
+  require steps >= 0
+  claim if after_steps(search, steps + 1) is some(next) {
+    (layouts, capacity) = (next.shortlist.layouts, next.shortlist.capacity)
+    after_steps(search, steps) is some(now)
+      and (every earlier in now.shortlist.layouts { accounts_for(layouts, capacity, earlier) })
+      and if now.next_layout() is some(tried) { accounts_for(layouts, capacity, tried) }
+  }
+}
+
+pub proof fn the_best_score_is_never_lost(search: Search, step: Int, steps: Int) {
+  require 0 <= step < steps
+  claim if after_steps(search, steps) is some(last)
+      and after_steps(search, step) is some(now)
+      and now.next_layout() is some(tried) {
+    tried.score <= last.shortlist.best_score()
+  }
+
+  a_step_accounts_for_every_layout(search, step)
+  more_steps_never_score_worse(search, step + 1, steps)
 }

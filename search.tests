@@ -1,4 +1,5 @@
 import random
+import ./likeness { are_alike }
 import ./partition { Direction }
 import ./tree { Cut, Tree }
 
@@ -55,17 +56,42 @@ fn best_score_of_all_trees(pictures: [Picture], frame: Frame) -> Int {
   best
 }
 
-test "a search of four photos does as well as trying every tree" {
-  seed = each(0..20)
+fn photos(count: Int, seed: Int) -> List<Picture> {
   var rng = random.new(seed)
   shapes = [(3, 2), (2, 3), (4, 3), (3, 4), (1, 1), (16, 9), (3, 1)]
   var pictures = List<Picture>()
-  for _ in 0..4 {
+  for _ in 0..count {
     (width, height) = shapes[rng.below(shapes.size)]
     pictures.push(Picture { width, height, importance: rng.between(1, 4) })
   }
 
+  pictures
+}
+
+test "a search of four photos does as well as trying every tree" {
+  seed = each(0..20)
+  pictures = photos(4, seed)
   frame = Frame { width: 3000, height: 2000, gutter: 10 }
   found = searched(pictures, frame, 5000, seed).shortlist.best_score()
   expect found == best_score_of_all_trees(pictures, frame)
+}
+
+// A shortlist forgets what it turns away, so once in a while it ends with fewer than this does.
+test "a search of photos keeps as many layouts as picking from all that it tried" {
+  seed = each(0..12)
+  pictures = photos(3 + seed % 4, seed)
+  var search = Search(pictures, Frame { width: 1200, height: 800, gutter: 8 }, seed, 5)
+  var tried = copy search.shortlist.layouts
+  for _ in 0..500 {
+    if search.next_layout() is some(layout) { tried.push(layout) }
+    search.step()
+  }
+
+  var picked = List<Layout>()
+  for layout in tried.sorted_by(layout => -layout.score) {
+    if picked.size < 5 and not picked.any(kept => are_alike(kept, layout)) { picked.push(layout) }
+  }
+
+  expect picked.size > 1 and search.shortlist.layouts.size == picked.size
+  expect search.shortlist.layouts[0] == picked[0]
 }

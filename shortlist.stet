@@ -21,6 +21,14 @@ pub spec fn are_distinct(layouts: [Layout]) -> Bool {
   every i in 0..layouts.size, j in i + 1..layouts.size { not look_alike(layouts[i], layouts[j]) }
 }
 
+// True if a layout is in the list, or there's a reason to leave it out: the list has one as good
+// that's like it, or is full of ones as good.
+pub spec fn accounts_for(layouts: [Layout], capacity: Int, layout: Layout) -> Bool {
+  layouts.has(layout)
+    or (any kept in layouts { kept.score >= layout.score and look_alike(kept, layout) })
+    or (layouts.size == capacity and every kept in layouts { kept.score >= layout.score })
+}
+
 pub fn Shortlist.new(capacity: Count, take first: Layout) -> Shortlist {
   proved require is_in_range(first)
   claim result.capacity == capacity and result.layouts == [old first]
@@ -36,6 +44,8 @@ pub fn Shortlist.offer(edit self, layout: Layout) {
   proved require is_in_range(layout) and layout.tiles.size == @layouts[0].tiles.size
   claim @best_score() == max((old self).best_score(), layout.score)
   claim every kept in @layouts { kept == layout or (old @layouts).has(kept) }
+  claim accounts_for(@layouts, @capacity, layout)
+  claim every earlier in old @layouts { accounts_for(@layouts, @capacity, earlier) }
   claim @capacity == old @capacity
 
   rank = @layouts.find_where(kept => kept.score < layout.score) else @layouts.size
