@@ -91,6 +91,7 @@ fn Group.longer_way(self, pictures: [Picture]) -> Direction {
 fn Group.split(edit self, pictures: [Picture], direction: Direction, share: F64) -> Group {
   require @members.size >= 2
   proved require @is_among(pictures)
+  claim @members.size < old @members.size
   claim @members.size + result.members.size == old @members.size
   claim @is_among(pictures) and result.is_among(pictures)
 
