@@ -54,7 +54,18 @@ pub fn Shortlist.offer(edit self, layout: Layout) {
 
   worse = @layouts.split_off(rank)
   @layouts.push(layout)
-  for kept in take worse {
+  spec waiting = worse
+  spec front = @layouts
+  for i, kept in take worse {
+    // These keep the proof short enough for an importer, who doesn't get proofs/found/.
+    invariant front.is_prefix_of(@layouts) and @layouts.size <= @capacity
+    invariant every placed in @layouts, later in waiting[i..] { placed.score >= later.score }
+    invariant every done in waiting[..i] {
+      @layouts.has(done)
+        or look_alike(layout, done)
+        or (@layouts.size == @capacity and every placed in @layouts { placed.score >= done.score })
+    }
+
     if @layouts.size < @capacity and not are_alike(layout, kept) { @layouts.push(kept) }
   }
 }
