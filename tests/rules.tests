@@ -71,6 +71,31 @@ fn expect_honest_crops(outcome: Outcome, pictures: [Picture]) {
   }
 }
 
+// Works out the README's formula from the rectangles alone.
+fn expect_honest_scores(outcome: Outcome, pictures: [Picture]) {
+  for layout in layouts_of(outcome) {
+    all_area = F64(layout.tiles.sum(tile => tile.rect.width * tile.rect.height))
+    all_importance = F64(pictures.sum(picture => picture.importance))
+    var cost = 0.0, excess = 0.0
+    for i, picture in pictures {
+      (width, height) = (F64(layout.tiles[i].rect.width), F64(layout.tiles[i].rect.height))
+      stretch = width / height * F64(picture.height) / F64(picture.width)
+      lost = 1.0 - min(stretch, 1.0 / stretch)
+      weight = F64(picture.importance) / all_importance
+      r = width * height / all_area / weight
+      cost += weight * (r + 1.0 / r - 2.0 + 5.0 / 3.0 * lost)
+      excess += max(100.0 * lost - F64(picture.max_crop_percent), 0.0)
+    }
+
+    exact = match outcome {
+      :acceptable(_) => 1_000_000.0 / (1.0 + cost)
+      :overcropped(_) => min(-10_000.0 * excess, -1.0)
+    }
+
+    expect F64(layout.score).is_near(exact, 0.501)
+  }
+}
+
 // Counts the one-pixel pictures that fit along a side.
 fn places_along(side: Int, gutter: Int) -> Int {
   var places = 0
@@ -96,6 +121,7 @@ test "small frames are covered exactly, or else have no room" (
   } else {
     outcome = arrange(pictures, frame, seed, budget)
     expect_honest_crops(outcome, pictures)
+    expect_honest_scores(outcome, pictures)
     for layout in layouts_of(outcome) {
       expect_each_pixel_painted_once(layout, frame)
       expect_one_gutter_between_neighbors(layout, frame)
@@ -147,6 +173,7 @@ test "a page of photos gets five layouts, each led by the important picture and 
   outcome = arrange(holiday_photos(20), page, seed: each(0..3), budget: 5000)
   expect outcome is :acceptable(_) and layouts_of(outcome).size == 5
   expect_honest_crops(outcome, holiday_photos(20))
+  expect_honest_scores(outcome, holiday_photos(20))
 
   for rank, layout in layouts_of(outcome) {
     // The shapes don't allow fair areas, so only the best layout is held to a wide lead.
