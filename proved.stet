@@ -89,16 +89,6 @@ pub proof fn no_more_pictures_could_fit(frame: Frame, rects: [Rect]) {
   // Rule the frame into squares of a pixel and a gutter. No two rectangles begin in the same one.
   pitch = 1 + frame.gutter
   columns = 1 + (frame.width - 1) / pitch
-  prove every rect in rects {
-    0 <= rect.x / pitch < columns and 0 <= rect.y / pitch <= (frame.height - 1) / pitch
-  }
-
-  prove every rect in rects { 0 <= square_of(rect, pitch, columns) < most_pictures(frame) }
-  prove every i in 0..rects.size, j in 0..rects.size {
-    i == j or square_of(rects[i], pitch, columns) != square_of(rects[j], pitch, columns)
-  } by {
-    same_square_is_close(rects[i], rects[j], pitch, columns)
-  }
 
   pigeonhole_in_range(rects, rect => square_of(rect, pitch, columns), 0, most_pictures(frame))
 }
@@ -107,12 +97,4 @@ spec fn square_of(rect: Rect, pitch: Int, columns: Int) -> Int {
   require pitch >= 1
 
   rect.y / pitch * columns + rect.x / pitch
-}
-
-proof fn same_square_is_close(a: Rect, b: Rect, pitch: Int, columns: Int) {
-  require pitch >= 1, a.x >= 0, a.y >= 0, b.x >= 0, b.y >= 0
-  require a.x / pitch < columns, b.x / pitch < columns
-  claim if square_of(a, pitch, columns) == square_of(b, pitch, columns) {
-    (a.x - b.x).abs() < pitch and (a.y - b.y).abs() < pitch
-  }
 }

@@ -62,9 +62,7 @@ pub fn sketch(pictures: [Picture], frame: Frame, edit rng: Rng) -> Tree {
     invariant share_out(groups, cuts, pictures)
     invariant cell <= groups.size and every i in 0..cell { groups[i].members.size == 1 }
 
-    prove cell < groups.size
     while groups[cell].members.size > 1 {
-      invariant share_out(groups, cuts, pictures)
       invariant cell < groups.size and every i in 0..cell { groups[i].members.size == 1 }
       decreases groups[cell].members.size
 

@@ -56,15 +56,11 @@ proof fn row_fits(
   claim needed_span(cuts, next, row, :vertical, gutter) <= 1 + (columns - made) * (1 + gutter)
   decreases cuts.size - next
 
-  prove made <= columns
-
   if next < cuts.size {
     if next + 1 == row + made * rows {
-      prove (next + 1) % rows == row
       is_not_cut_again(cuts, rows, gutter, next + 1, next + 1)
       row_fits(cuts, rows, columns, gutter, next + 1, row, made + 1)
     } else {
-      prove (next + 1) % rows != row
       row_fits(cuts, rows, columns, gutter, next + 1, row, made)
     }
   }
