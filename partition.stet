@@ -99,6 +99,8 @@ pub spec fn avoid_the_edges(frame: Frame, gutters: [Gutter]) -> Bool {
 
 // Returns the length of the side that a cut in this direction divides.
 pub fn Rect.span(self, direction: Direction) -> Int {
+  claim result == if direction is :vertical { @width } else { @height }
+
   match direction {
     :vertical => @width
     :horizontal => @height
