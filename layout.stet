@@ -80,6 +80,7 @@ fn measure_parts(tree: Tree, pictures: [Picture], gutter: GutterWidth) -> List<(
   }
 
   var parts = List<(Extent, Extent)>()
+  parts.reserve(tree.cuts.size)
   for k, cut in reverse tree.cuts {
     invariant extents.size == pictures.size and parts.size == tree.cuts.size - k
     invariant every cell, extent in extents { measures(extent, tree, k, cell, gutter) }
