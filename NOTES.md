@@ -10,15 +10,15 @@
 ## Rules that must always hold
 1. My frame is filled exactly: every pixel belongs to one picture or one gutter, and nothing sticks out.
 2. Every picture that I chose appears once, and isn't stretched.
-3. Every gutter has the width that I asked for, and no two pictures are closer than that.
+3. Every gutter has the width that I asked for, and no two pictures are closer than that. Neighbors have just one between them, and the frame's edge has none.
 4. A layout that crops one of my pictures beyond its limit is never offered as acceptable.
 5. More budget never gives me a worse best score.
-6. The layouts that I'm offered differ from each other, and the best comes first.
-7. I'm refused only if I give no pictures, or more than the frame has room for.
+6. The layouts that I'm offered differ from each other, and the best comes first. One that was found is only left out for one as good that's like it, or because I have enough that are as good.
+7. I'm refused only if I give no pictures, or more than the frame has room for. Otherwise I get an answer, and never a panic.
 
 ## Other rules
 - A cut goes where the pictures' shapes put it. Importance decides which tree wins, and no picture is cropped just to give another more area. So two pictures of the same shape and limit, alone in a frame, share it equally whatever their importance.
-- When a tree's shape isn't the frame's, pictures with higher crop limits take more of the cropping.
+- When a tree's shape isn't the frame's, pictures with higher crop limits take more of the cropping. A limit of 100 allows any tile at all.
 - A cut is rounded to the nearest pixel, unless that breaks a crop limit and another pixel might not. It doesn't look ahead to how the cuts inside its parts will round.
 - A crop that's exactly at its limit is acceptable. Rounding to whole pixels counts as cropping, so a limit of 0 needs a tile of exactly the picture's proportions.
 - Pictures are never rotated, and their order in the list doesn't say where they go.

@@ -34,7 +34,7 @@ test "one picture has nothing to change" {
 }
 
 // Tries every tree. The digits of `code` choose each cut's cell and direction, and the pictures'
-// order.
+// order. This shares `lay_out` with the search, so tests/limits.tests checks where cuts land.
 fn best_score_of_all_trees(pictures: [Picture], frame: Frame) -> Int {
   var tree_count = 1, best = Int.min_value()
   for k in 1..pictures.size { tree_count *= 2 * k * (k + 1) }
