@@ -1,5 +1,6 @@
 import random { Rng }
 import ./partition { Direction }
+import ./tests/helpers { is_within_limit }
 import ./tree { Cut }
 
 const square = Picture { width: 1, height: 1 }
@@ -60,6 +61,39 @@ test "a picture that may lose everything takes the misfit, however long the fram
   frame = Frame { width: 17, height: each(100, 1291, 0x7fff_ffff) }
   layout = lay_out(tree, pictures, frame) else panic("the tree fits")
   expect layout.tiles[0].rect.height == 11 and layout.score >= 0
+}
+
+// A search would hide a slip on one side of a cut, by finding the mirror image.
+test "one cut keeps both limits just when some pixel does, whichever picture is first" {
+  direction = each(Direction.all)
+  pictures = [
+    Picture { width: 3, height: 4, max_crop_percent: each(0, 10, 50, 100) },
+    Picture { width: 2, height: 1, max_crop_percent: each(0, 10, 50, 100) },
+  ]
+
+  tree = Tree([Cut { cell: 0, direction }], [0, 1])
+  for room in 2..=40 {
+    for across in 1..=24 {
+      var is_possible = false
+      for span in 1..room {
+        if keeps_limit(pictures[0], direction, span, across)
+            and keeps_limit(pictures[1], direction, room - span, across) {
+          is_possible = true
+        }
+      }
+
+      (width, height) = if direction is :vertical { (room + 1, across) } else { (across, room + 1) }
+      layout = lay_out(tree, pictures, Frame { width, height, gutter: 1 }) else panic("it fits")
+      expect (layout.score >= 0) == is_possible
+    }
+  }
+}
+
+fn keeps_limit(picture: Picture, direction: Direction, span: Int, across: Int) -> Bool {
+  match direction {
+    :vertical => is_within_limit(picture, span, across)
+    :horizontal => is_within_limit(picture, across, span)
+  }
 }
 
 // Returns a picture that loses up to half of itself in the cell, and whose limit is a point above
