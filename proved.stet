@@ -32,7 +32,7 @@ pub proof fn no_layout_is_left_out_without_a_reason(
   less: Budget,
   more: Budget,
 ) {
-  require more == less + 1, 1 <= pictures.size <= most_pictures(frame)
+  require more == less + 1, 1 <= pictures.size <= min(most_pictures(frame), Size.max_items())
   claim if arrange(pictures, frame, seed, less, count) returns short
       and arrange(pictures, frame, seed, more, count) returns long
       and short is :acceptable(before) {
