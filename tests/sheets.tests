@@ -7,3 +7,26 @@ test "sixteen photos that may not be cropped fill a frame that's made for four r
   frame = Frame { width: 4 * 120 + 3 * 8, height: 4 * 80 + 3 * 8, gutter: 8 }
   expect arrange(photos, frame, seed: 1, budget: 20_000).best_score() == 1_000_000
 }
+
+type Places = Int where 1 <= it <= 25
+type Side = Int where 1 <= it <= 10_000_000
+type Gap = Int where 0 <= it <= 10_000_000
+
+test "equal pictures get equal, uncropped tiles in any frame that's made for a grid of them" (
+  columns: Places,
+  rows: Places,
+  width: Side,
+  height: Side,
+  gutter: Gap,
+  max_crop_percent: collage.Percent,
+) {
+  pictures = List.filled(columns * rows, Picture { width, height, max_crop_percent })
+  frame = Frame {
+    width: columns * (width + gutter) - gutter,
+    height: rows * (height + gutter) - gutter,
+    gutter,
+  }
+
+  expect arrange(pictures, frame, seed: 1, budget: 0) is :acceptable([sheet])
+    and sheet.tiles.all(tile => tile.rect.width == width and tile.rect.height == height)
+}
