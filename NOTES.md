@@ -22,6 +22,6 @@
 - A cut is rounded to the nearest pixel, unless that breaks a crop limit and another pixel might not. It doesn't look ahead to how the cuts inside its parts will round.
 - A crop that's exactly at its limit is acceptable. Rounding to whole pixels counts as cropping, so a limit of 0 needs a tile of exactly the picture's proportions.
 - Pictures are never rotated, and their order in the list doesn't say where they go.
-- A budget of 0 gives a plain grid, which is acceptable only if it keeps to the limits.
+- A budget of 0 gives a plain grid, with as many rows as suit the pictures' typical shape. It's acceptable only if it keeps to the limits.
 - Only the best score is sure not to fall with more budget. A better layout replaces all that are like it, so the others can change or become fewer.
 - Of two layouts with the same score, the one that was found first comes first.

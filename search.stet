@@ -22,7 +22,7 @@ pub fn Search.new(pictures: [Picture], frame: Frame, seed: Int, count: Count) ->
   claim result.pictures == pictures and result.frame == frame
   claim result.shortlist.capacity == count
 
-  grid = start.grid(pictures.size, frame)
+  grid = start.grid(pictures, frame)
   layout = lay_out(grid, pictures, frame) else never
   walk = Walk(grid, layout.score, seed)
   Search { pictures, frame, shortlist: Shortlist(count, layout), walk }

@@ -14,21 +14,35 @@ pub fn capacity(frame: Frame) -> Int {
 
 fn most_along(side: Length, frame: Frame) -> Length { (side + frame.gutter) / (1 + frame.gutter) }
 
-// Returns rows of pictures. It takes no notice of their shapes, but it always fits the frame.
-pub fn grid(count: Size, frame: Frame) -> Tree {
-  require 1 <= count <= capacity(frame)
-  claim result.cell_of.size == count and result.fits(frame)
+// Returns the pictures in as many rows as suit their typical shape. It always fits the frame.
+pub fn grid(pictures: [Picture], frame: Frame) -> Tree {
+  require 1 <= pictures.size <= capacity(frame)
+  claim result.cell_of.size == pictures.size and result.fits(frame)
 
+  count = pictures.size
   fewest_rows = count.ceil_div(most_along(frame.width, frame))
   most_rows = min(count, most_along(frame.height, frame))
-  rows_of_squares = (F64(count) * F64(frame.height) / F64(frame.width)).sqrt()
-  rows = rows_of_squares.round().to_int_clamped(fewest_rows, most_rows)
+  log_aspect = pictures.sum(picture => picture.aspect().ln()) / F64(count)
+
+  // Each further row makes the cells flatter, so add rows until half of one would overshoot.
+  var rows = fewest_rows
+  while rows < most_rows and cell_aspect(frame, count, F64(rows) + 0.5).ln() < log_aspect {
+    rows += 1
+  }
 
   var cuts = List<Cut>()
   for row in 0..rows - 1 { cuts.push(Cut { cell: row, direction: :horizontal }) }
   for cell in rows..count { cuts.push(Cut { cell: cell % rows, direction: :vertical }) }
   proof grid_fits(cuts, rows, most_along(frame.width, frame), frame)
   Tree(cuts, List.filled_by(count, cell => cell))
+}
+
+// Returns the aspect ratio of `count` equal cells in that many rows.
+fn cell_aspect(frame: Frame, count: Size, rows: F64) -> F64 {
+  (columns, gutter) = (F64(count) / rows, F64(frame.gutter))
+  width = (F64(frame.width) + gutter) / columns - gutter
+  height = (F64(frame.height) + gutter) / rows - gutter
+  width / height
 }
 
 // Some pictures that share a cell, and the aspect ratio that the cell would have if every picture

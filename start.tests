@@ -9,12 +9,14 @@ test "a frame has room for a pixel and a gutter per picture, less the last gutte
 }
 
 test "a grid fits every small frame, up to the frame's capacity" {
+  picture = each(square, Picture { width: 50, height: 1 }, Picture { width: 1, height: 50 })
   gutter = each(0..4)
   for width in 1..=8 {
     for height in 1..=8 {
       frame = Frame { width, height, gutter }
       for count in 1..=capacity(frame) {
-        expect lay_out(grid(count, frame), List.filled(count, square), frame) is not none
+        pictures = List.filled(count, picture)
+        expect lay_out(grid(pictures, frame), pictures, frame) is not none
       }
     }
   }
@@ -22,7 +24,8 @@ test "a grid fits every small frame, up to the frame's capacity" {
 
 test "a grid of six squares in a 3 by 2 frame is perfect" {
   frame = Frame { width: 300, height: 200 }
-  expect lay_out(grid(6, frame), List.filled(6, square), frame)?.score == 1_000_000
+  pictures = List.filled(6, square)
+  expect lay_out(grid(pictures, frame), pictures, frame)?.score == 1_000_000
 }
 
 test "a sketch cuts a long frame across its length" {
