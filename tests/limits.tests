@@ -104,3 +104,14 @@ test "three photos keep their limits wherever some cuts would keep stricter ones
 
   expect possible >= 3
 }
+
+test "a picture that may not be cropped gets a column that it can fill in whole pixels" {
+  pictures = [
+    Picture { width: 16, height: 9, max_crop_percent: 0 },
+    Picture { width: 1, height: 1 },
+    Picture { width: 3, height: 4 },
+  ]
+
+  frame = Frame { width: 1200, height: 800, gutter: 8 }
+  expect arrange(pictures, frame, seed: 1, budget: 1000) is :acceptable(_)
+}
