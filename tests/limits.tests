@@ -35,9 +35,9 @@ fn can_keep_limits(pictures: [Picture], width: Int, height: Int, gutter: Int) ->
   false
 }
 
-fn expect_acceptable_if_possible(pictures: [Picture], frame: Frame) {
+fn expect_acceptable_if_possible(pictures: [Picture], frame: Frame, budget: collage.Budget = 50) {
   possible = can_keep_limits(pictures, frame.width, frame.height, frame.gutter)
-  outcome = arrange(pictures, frame, seed: 1, budget: 50) catch :too_many_pictures(_) {
+  outcome = arrange(pictures, frame, seed: 1, budget: budget) catch :too_many_pictures(_) {
     expect not possible
     return
   }
@@ -82,10 +82,11 @@ test "any two pictures keep their limits just when some cut lets them" (
   expect_acceptable_if_possible([first, second], Frame { width, height, gutter })
 }
 
+const shapes = [(3, 2), (2, 3), (4, 3), (3, 4), (1, 1), (16, 9), (3, 1)]
+
 // A cut doesn't foresee how the next one will round, so this allows two points more than needed.
 test "three photos keep their limits wherever some cuts would keep stricter ones" {
   var rng = random.new(each(0..4)), possible = 0
-  shapes = [(3, 2), (2, 3), (4, 3), (3, 4), (1, 1), (16, 9), (3, 1)]
   for _ in 0..10 {
     var strict = List<Picture>()
     for _ in 0..3 {
@@ -114,4 +115,25 @@ test "a picture that may not be cropped gets a column that it can fill in whole 
 
   frame = Frame { width: 1200, height: 800, gutter: 8 }
   expect arrange(pictures, frame, seed: 1, budget: 1000) is :acceptable(_)
+}
+
+test "with one that may not be cropped, three photos keep their limits just when some cuts let them" {
+  var rng = random.new(each(0..10))
+  for _ in 0..20 {
+    var pictures = List<Picture>()
+    for i in 0..3 {
+      (width, height) = shapes[rng.below(shapes.size)]
+      scale = rng.between(1, 500)
+      max_crop_percent = if i == 0 or rng.chance(0.2) { 0 } else { rng.between(1, 100) }
+      pictures.push(Picture { width: scale * width, height: scale * height, max_crop_percent })
+    }
+
+    frame = Frame {
+      width: rng.between(40, 120),
+      height: rng.between(40, 120),
+      gutter: rng.below(9),
+    }
+
+    expect_acceptable_if_possible(pictures, frame, budget: 500)
+  }
 }
