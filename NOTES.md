@@ -19,7 +19,7 @@
 ## Other rules
 - A cut goes where the pictures' shapes put it. Importance decides which tree wins, and no picture is cropped just to give another more area. So two pictures of the same shape and limit, alone in a frame, share it equally whatever their importance.
 - When a tree's shape isn't the frame's, pictures with higher crop limits take more of the cropping. A limit of 100 allows any tile at all.
-- A cut is rounded to the nearest pixel, unless that breaks a crop limit and another pixel might not. It doesn't look ahead to how the cuts inside its parts will round.
+- A cut is rounded to the nearest pixel, unless that breaks a crop limit and another pixel might not. If a picture with a limit of 0 reaches right across one of its parts, it goes to the nearest place that lets that picture have its exact proportions, where the other limits allow. Otherwise it doesn't look ahead to how the cuts inside its parts will round.
 - A crop that's exactly at its limit is acceptable. Rounding to whole pixels counts as cropping, so a limit of 0 needs a tile of exactly the picture's proportions.
 - Pictures are never rotated, and their order in the list doesn't say where they go.
 - A budget of 0 gives a plain grid, with as many rows as suit the pictures' typical shape. It's acceptable only if it keeps to the limits.

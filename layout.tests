@@ -96,6 +96,25 @@ fn keeps_limit(picture: Picture, direction: Direction, span: Int, across: Int) -
   }
 }
 
+// Between them, the two strict pictures need the first cut to leave a multiple of 12 pixels.
+test "a cut suits all the uncroppable pictures that lie along it, on either side" {
+  direction = each(Direction.all)
+  side = each(0, 1)
+  pictures = [(4, 3, 0), (30, 20, 0), (1, 1, 20), (1, 2, 20)].map(((span, across, limit)) => {
+    (width, height) = if direction is :vertical { (span, across) } else { (across, span) }
+    Picture { width, height, max_crop_percent: limit }
+  })
+
+  inner = Cut { cell: side, direction: direction.turned() }
+  picture_in: List<Size> = if side == 0 { [0, 3, 1, 2] } else { [3, 0, 1, 2] }
+  tree = Tree([Cut { cell: 0, direction }, inner, inner], picture_in)
+  for span in 650..=720 {
+    (width, height) = if direction is :vertical { (span, 750) } else { (750, span) }
+    layout = lay_out(tree, pictures, Frame { width, height, gutter: 4 }) else panic("it fits")
+    expect layout.score >= 0
+  }
+}
+
 // Returns a picture that loses up to half of itself in the cell, and whose limit is a point above
 // that, or else 100.
 fn picture_for(cell: Rect, edit rng: Rng) -> Picture {

@@ -35,6 +35,7 @@ fn Shape.joined(self, other: Shape, direction: Direction, gutter: F64) -> Shape 
 // No frame has a side this long, so it stands for any span that's as long or longer.
 pub const too_long = 0x8000_0000
 type MinSpan = Int where 1 <= it <= too_long
+type Step = Int where 1 <= it <= too_long
 
 // The shapes that a subtree can take.
 pub type Extent {
@@ -48,6 +49,11 @@ pub type Extent {
   // With one pixel for every picture.
   min_width: MinSpan,
   min_height: MinSpan,
+
+  // A picture that may not be cropped only comes in whole multiples of its proportions. If it
+  // reaches right across the subtree, so does that side. A step of 1 allows any length.
+  width_step: Step,
+  height_step: Step,
 }
 
 pub fn Extent.of(picture: Picture) -> Extent {
@@ -56,13 +62,28 @@ pub fn Extent.of(picture: Picture) -> Extent {
   // A limit of 100% would make the widest shape infinite. No tile keeps less than 2^-62 of a
   // picture, so a smaller share stands in for nothing.
   kept = max(F64(100 - picture.max_crop_percent) / 100.0, 1e-19)
+  (width_step, height_step) = steps_of(picture)
   Extent {
     natural: Shape { aspect },
     narrowest: Shape { aspect: aspect * kept },
     widest: Shape { aspect: aspect / kept },
     min_width: 1,
     min_height: 1,
+    width_step,
+    height_step,
   }
+}
+
+fn steps_of(picture: Picture) -> (Step, Step) {
+  if picture.max_crop_percent > 0 { return (1, 1) }
+
+  scale = picture.width.gcd(picture.height)
+  (picture.width / scale, picture.height / scale)
+}
+
+// Returns the least common multiple. Most steps are 1, and those are spared the division.
+fn common_step(a: Step, b: Step) -> Step {
+  if a == 1 or b == 1 { max(a, b) } else { min(a / a.gcd(b) * b, too_long) }
 }
 
 pub fn Extent.joined(self, other: Extent, direction: Direction, gutter: GutterWidth) -> Extent {
@@ -71,12 +92,19 @@ pub fn Extent.joined(self, other: Extent, direction: Direction, gutter: GutterWi
     :horizontal => (max(@min_width, other.min_width), @min_height + gutter + other.min_height)
   }
 
+  (width_step, height_step) = match direction {
+    :vertical => (1, common_step(@height_step, other.height_step))
+    :horizontal => (common_step(@width_step, other.width_step), 1)
+  }
+
   Extent {
     natural: @natural.joined(other.natural, direction, F64(gutter)),
     narrowest: @narrowest.joined(other.narrowest, direction, F64(gutter)),
     widest: @widest.joined(other.widest, direction, F64(gutter)),
     min_width: min(min_width, too_long),
     min_height: min(min_height, too_long),
+    width_step,
+    height_step,
   }
 }
 
@@ -84,6 +112,10 @@ pub fn Extent.joined(self, other: Extent, direction: Direction, gutter: GutterWi
 // divides.
 pub fn Extent.min_span(self, direction: Direction) -> MinSpan {
   if direction is :vertical { @min_width } else { @min_height }
+}
+
+fn Extent.step(self, direction: Direction) -> Step {
+  if direction is :vertical { @width_step } else { @height_step }
 }
 
 // Returns the fewest and the most whole pixels that the subtree can span within its crop limits, on
@@ -111,7 +143,25 @@ pub fn place_cut(
   (second_least, second_most) = second.allowed_spans(direction, across)
   least = max(first_least, room - second_most)
   most = min(first_most, room - second_least)
-  if least <= most { min(max(nearest, least), most) } else { nearest }
+  if least > most { return nearest }
+
+  allowed = min(max(nearest, least), most)
+  (first_step, second_step) = (first.step(direction), second.step(direction))
+  if first_step == 1 and second_step == 1 { return allowed }
+
+  // If both parts have a step, the shorter one is likelier to be met by chance.
+  if first_step >= second_step {
+    round_to_step(allowed, F64(first_step), least, most)
+  } else {
+    room - round_to_step(room - allowed, F64(second_step), room - most, room - least)
+  }
+}
+
+// Returns the nearest multiple of `step` from `least` to `most`, or the span itself if there's
+// none.
+fn round_to_step(span: F64, step: F64, least: F64, most: F64) -> F64 {
+  (lowest, highest) = ((least / step).ceil(), (most / step).floor())
+  if lowest <= highest { step * min(max((span / step).round(), lowest), highest) } else { span }
 }
 
 // Returns the first part's share of the room, which may be a fraction.
