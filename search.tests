@@ -95,3 +95,13 @@ test "a search of photos keeps as many layouts as picking from all that it tried
   expect picked.size > 1 and search.shortlist.layouts.size == picked.size
   expect search.shortlist.layouts[0] == picked[0]
 }
+
+// Each step compares its layout with all that are kept, so keeping these would make the time grow
+// with the square of the budget.
+test "a search for every layout doesn't hoard those that it can never offer" {
+  pictures = List.filled_by(12, i => Picture { width: 4001 + i, height: 2999, max_crop_percent: 0 })
+  var search = Search(pictures, Frame { width: 1200, height: 800, gutter: 8 }, 1, Int.max_value())
+  search.run(300)
+  expect search.shortlist.best_score() < 0
+  expect search.shortlist.layouts.size == 1
+}
