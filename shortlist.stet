@@ -13,6 +13,9 @@ pub type Shortlist { pub readonly capacity: Count, pub readonly layouts: List<La
     is_in_range(kept) and kept.tiles.size == @layouts[0].tiles.size
   }
 
+  // An overcropped layout is only ever returned alone, so any others would just cost time.
+  claim @layouts.size == 1 or every kept in @layouts { kept.score >= 0 }
+
 pub spec fn are_ranked(layouts: [Layout]) -> Bool {
   every i in 0..layouts.size, j in i + 1..layouts.size { layouts[i].score >= layouts[j].score }
 }
