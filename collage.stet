@@ -38,7 +38,8 @@ pub type Tile = layout.Tile
 pub type Layout = layout.Layout
 pub type Count = shortlist.Count
 
-// The number of trees to try. The time for each is about in proportion to the number of pictures.
+// The number of trees to try. The time for each is about in proportion to the number of pictures,
+// and grows with the number of layouts that are kept.
 pub type Budget = Int where it >= 0
 
 pub type Layouts = List<Layout> where it.size >= 1

@@ -25,10 +25,11 @@ pub spec fn are_distinct(layouts: [Layout]) -> Bool {
 }
 
 // True if a layout is in the list, or there's a reason to leave it out: the list has one as good
-// that's like it, or is full of ones as good.
+// that's like it, or is full of ones as good. For an overcropped layout, any one as good will do.
 pub spec fn accounts_for(layouts: [Layout], capacity: Int, layout: Layout) -> Bool {
   layouts.has(layout)
     or (any kept in layouts { kept.score >= layout.score and look_alike(kept, layout) })
+    or (layout.score < 0 and any kept in layouts { kept.score >= layout.score })
     or (layouts.size == capacity and every kept in layouts { kept.score >= layout.score })
 }
 
@@ -42,7 +43,7 @@ pub fn Shortlist.new(capacity: Count, take first: Layout) -> Shortlist {
 pub fn Shortlist.best_score(self) -> Int { @layouts[0].score }
 
 // Keeps a layout unless the list is full of ones as good, or has one as good that's like it. It
-// replaces any worse ones that are like it.
+// replaces any worse ones that are like it. An overcropped layout only stays while it's the best.
 pub fn Shortlist.offer(edit self, layout: Layout) {
   proved require is_in_range(layout) and layout.tiles.size == @layouts[0].tiles.size
   claim @best_score() == max((old self).best_score(), layout.score)
@@ -52,7 +53,7 @@ pub fn Shortlist.offer(edit self, layout: Layout) {
   claim @capacity == old @capacity
 
   rank = @layouts.find_where(kept => kept.score < layout.score) else @layouts.size
-  if rank >= @capacity { return }
+  if rank >= @capacity or (rank > 0 and layout.score < 0) { return }
   if @layouts[..rank].any(kept => are_alike(kept, layout)) { return }
 
   worse = @layouts.split_off(rank)
@@ -65,10 +66,13 @@ pub fn Shortlist.offer(edit self, layout: Layout) {
     invariant every placed in @layouts, later in waiting[i..] { placed.score >= later.score }
     invariant every done in waiting[..i] {
       @layouts.has(done)
+        or done.score < 0
         or look_alike(layout, done)
         or (@layouts.size == @capacity and every placed in @layouts { placed.score >= done.score })
     }
 
-    if @layouts.size < @capacity and not are_alike(layout, kept) { @layouts.push(kept) }
+    if @layouts.size < @capacity and kept.score >= 0 and not are_alike(layout, kept) {
+      @layouts.push(kept)
+    }
   }
 }
