@@ -1,9 +1,11 @@
 import random
+import ./collage { arrange }
 import ./likeness { are_alike }
 import ./partition { Direction }
 import ./tree { Cut, Tree }
 
 const square = Picture { width: 1, height: 1 }
+const page = Frame { width: 1200, height: 800, gutter: 8 }
 
 fn searched(pictures: [Picture], frame: Frame, steps: Int, seed: Int) -> Search {
   var search = Search(pictures, frame, seed, 3)
@@ -80,7 +82,7 @@ test "a search of four photos does as well as trying every tree" {
 test "a search of photos keeps as many layouts as picking from all that it tried" {
   seed = each(0..12)
   pictures = photos(3 + seed % 4, seed)
-  var search = Search(pictures, Frame { width: 1200, height: 800, gutter: 8 }, seed, 5)
+  var search = Search(pictures, page, seed, 5)
   var tried = copy search.shortlist.layouts
   for _ in 0..500 {
     if search.next_layout() is some(layout) { tried.push(layout) }
@@ -103,8 +105,14 @@ test "a search of photos keeps as many layouts as picking from all that it tried
 // with the square of the budget.
 test "a search for every layout doesn't hoard those that it can never offer" {
   pictures = List.filled_by(12, i => Picture { width: 4001 + i, height: 2999, max_crop_percent: 0 })
-  var search = Search(pictures, Frame { width: 1200, height: 800, gutter: 8 }, 1, Int.max_value())
+  var search = Search(pictures, page, 1, Int.max_value())
   search.run(300)
   expect search.shortlist.best_score() < 0
   expect search.shortlist.layouts.size == 1
+}
+
+test "asking for five layouts gives five, where asking for ten shows that the search found them" {
+  pictures = photos(20, 69)
+  expect arrange(pictures, page, 69, 1000, count: 10) is :acceptable(many) and many.size > 5
+  expect arrange(pictures, page, 69, 1000, count: 5) is :acceptable(few) and few.size == 5
 }
