@@ -78,27 +78,41 @@ test "a search of four photos does as well as trying every tree" {
   expect found == best_score_of_all_trees(pictures, frame)
 }
 
-// A shortlist forgets what it turns away, so once in a while it ends with fewer than this does.
-test "a search of photos keeps as many layouts as picking from all that it tried" {
-  seed = each(0..12)
-  pictures = photos(3 + seed % 4, seed)
-  var search = Search(pictures, page, seed, 5)
-  var tried = copy search.shortlist.layouts
-  for _ in 0..500 {
-    if search.next_layout() is some(layout) { tried.push(layout) }
-    search.step()
+// Returns the best acceptable layouts that differ, as a search with no limit on its memory would.
+fn pick_from_all(tried: [Layout], count: Int) -> List<Layout> {
+  var picked = List<Layout>()
+  for layout in tried.filter(layout => layout.score >= 0).sorted_by(layout => -layout.score) {
+    if picked.size < count and not picked.any(kept => are_alike(kept, layout)) {
+      picked.push(layout)
+    }
   }
 
-  var picked = List<Layout>()
-  for layout in tried.sorted_by(layout => -layout.score) {
-    if layout.score < 0 and not picked.is_empty() { break }
-    if picked.size < 5 and not picked.any(kept => are_alike(kept, layout)) { picked.push(layout) }
+  picked
+}
+
+// The seeds are fixed, since a search forgets most of what it tries and could still fall short.
+test "photos get as many layouts as picking from all that were tried" {
+  seed = each(0..12)
+  pictures = photos(each(3 + seed % 4, 12, 20, 30), seed)
+  var search = Search(pictures, page, seed, 1)
+  var tried = copy search.shortlist.layouts
+  for budget in 1..=500 {
+    if search.next_layout() is some(layout) { tried.push(layout) }
+    search.step()
+    if budget % 100 != 0 { continue }
+
+    for count in [2, 5] {
+      picked = pick_from_all(tried, count)
+      match arrange(pictures, page, seed, budget, count) {
+        :acceptable(layouts) => expect layouts.size == picked.size and layouts[0] == picked[0]
+        :overcropped(closest) =>
+          expect picked.is_empty() and closest == tried.sorted_by(layout => -layout.score)[0]
+      }
+    }
   }
 
   // Three photos seldom have a second acceptable layout.
-  expect picked.size > 1 or pictures.size == 3
-  expect search.shortlist.layouts.size == picked.size
-  expect search.shortlist.layouts[0] == picked[0]
+  expect pick_from_all(tried, 5).size > 1 or pictures.size == 3
 }
 
 // Each step compares its layout with all that are kept, so keeping these would make the time grow
