@@ -5,6 +5,7 @@
 - **Is there a gutter round the frame's edge?** It's taken that there isn't: gutters lie only between pictures. For a margin, pass a smaller frame.
 - **Whose is the crop limit?** The spec says "its limit" but doesn't list it among the inputs. Each picture has its own, a whole percentage of its area, 20 unless it's given.
 - **When are layouts distinct?** Mirror images and small changes would be no real choice, so they're taken not to be. README.md has the rule.
+- **Should a layout come back once the one that replaced it is gone?** It doesn't. A search keeps five spares beyond `count`, but forgets a layout that's like a better one. With 20 to 100 photos and a budget of 100, about one call in eight gets fewer layouts than it could, and none did from 200 up. Bringing them back means storing every layout, or running the search twice.
 - **What if no layout keeps to the crop limits?** The closest one is returned, in a case of its own that a caller can't mistake for an acceptable one.
 
 ## Rules that must always hold
@@ -13,7 +14,7 @@
 3. Every gutter has the width that I asked for, and no two pictures are closer than that. Neighbors have just one between them, and the frame's edge has none.
 4. A layout that crops one of my pictures beyond its limit is never offered as acceptable.
 5. More budget never gives me a worse best score.
-6. The layouts that I'm offered differ from each other, and the best comes first. One that was found is only left out for one as good that's like it, or because I have enough that are as good.
+6. The layouts that I'm offered differ from each other, and the best comes first. One that was found is only dropped while the search has one as good that's like it, or enough that are as good.
 7. I'm refused only if I give no pictures, or more than the frame has room for. Otherwise I get an answer, and never a panic.
 
 ## Other rules

@@ -103,8 +103,8 @@ pub fn arrange(
   claim if succeeds {
     after_steps(Search(pictures, frame, seed, count), budget) is some(last)
       and result.best_score() == last.shortlist.best_score()
-      and last.shortlist.capacity == count
-      and is_outcome_of(result, last.shortlist.layouts)
+      and last.shortlist.capacity >= count
+      and is_outcome_of(result, last.shortlist.layouts, count)
   }
 
   if pictures.is_empty() { fail :no_pictures }
@@ -112,7 +112,7 @@ pub fn arrange(
 
   var search = Search(pictures, frame, seed, count)
   search.run(budget)
-  outcome_of(search.shortlist.layouts)
+  outcome_of(search.shortlist.layouts, count)
 }
 
 // A row of n pictures needs n pixels and n - 1 gutters, and so does a column.
@@ -120,19 +120,20 @@ pub spec fn most_pictures(frame: Frame) -> Int {
   (1 + (frame.width - 1) / (1 + frame.gutter)) * (1 + (frame.height - 1) / (1 + frame.gutter))
 }
 
-// True if the outcome offers every acceptable one of the ranked layouts, or else holds the first.
-pub spec fn is_outcome_of(outcome: Outcome, ranked: [Layout]) -> Bool {
+// True if the outcome offers every acceptable one of the first `count` ranked layouts, or else
+// holds the first.
+pub spec fn is_outcome_of(outcome: Outcome, ranked: [Layout], count: Count) -> Bool {
   match outcome {
     :acceptable(layouts) => layouts.is_prefix_of(ranked)
-      and every i, kept in ranked { (kept.score >= 0) == (i < layouts.size) }
+      and every i, kept in ranked { (i < count and kept.score >= 0) == (i < layouts.size) }
     :overcropped(closest) => ranked.first() == closest and every kept in ranked { kept.score < 0 }
   }
 }
 
 // The layouts are ranked, so those that keep to the limits come first.
-fn outcome_of(layouts: [Layout]) -> Outcome {
+fn outcome_of(layouts: [Layout], count: Count) -> Outcome {
   require layouts.size >= 1
 
-  size = layouts.find_where(kept => kept.score < 0) else layouts.size
+  size = min(layouts.find_where(kept => kept.score < 0) else layouts.size, count)
   if size == 0 { :overcropped(layouts[0]) } else { :acceptable(copy layouts[..size]) }
 }

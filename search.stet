@@ -7,6 +7,10 @@ import ./shortlist { Count, Shortlist, accounts_for }
 import ./start
 import ./walk { Walk }
 
+// A better layout can replace several at once, so a search keeps this many more than it was asked
+// for, to take their places.
+const spare_layouts = 5
+
 pub type Search {
   pub readonly pictures: List<Picture>,
   pub readonly frame: Frame,
@@ -20,12 +24,13 @@ pub type Search {
 pub fn Search.new(pictures: [Picture], frame: Frame, seed: Int, count: Count) -> Search {
   require 1 <= pictures.size <= start.capacity(frame)
   claim result.pictures == pictures and result.frame == frame
-  claim result.shortlist.capacity == count
+  claim result.shortlist.capacity >= count
 
   grid = start.grid(pictures, frame)
   layout = lay_out(grid, pictures, frame) else never
   walk = Walk(grid, layout.score, seed)
-  Search { pictures, frame, shortlist: Shortlist(count, layout), walk }
+  capacity = count.saturating_add(spare_layouts)
+  Search { pictures, frame, shortlist: Shortlist(capacity, layout), walk }
 }
 
 // Returns the layout that the next step will try, or none if its tree doesn't fit. It's for claims
