@@ -23,12 +23,14 @@ pub data Layout {
 pub spec fn Layout.is_sound(self, pictures: [Picture], frame: Frame) -> Bool {
   rects = @tiles.map(tile => tile.rect)
   @tiles.size == pictures.size
+    and @gutters.size == pictures.size - 1
     and partition.covers_exactly(frame, rects, @gutters)
     and partition.are_visible(frame, rects)
     and partition.are_even(frame, @gutters)
     and partition.are_spaced(frame, rects)
     and partition.are_snug(frame, rects)
     and partition.avoid_the_edges(frame, @gutters)
+    and partition.run_within(frame, @gutters)
     and (@score >= 0) == score.respects_limits(@tiles, pictures)
     and every i, tile in @tiles {
       picture.fills_unstretched(pictures[i], tile.crop, tile.rect.width, tile.rect.height)

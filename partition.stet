@@ -32,6 +32,7 @@ pub type Partition {
   claim are_spaced(@frame, @cells)
   claim are_snug(@frame, @cells)
   claim avoid_the_edges(@frame, @gutters)
+  claim @gutters.size == @cells.size - 1 and run_within(@frame, @gutters)
 
 pub spec fn Rect.holds(self, x: Int, y: Int) -> Bool {
   @x <= x < @x + @width and @y <= y < @y + @height
@@ -93,6 +94,18 @@ pub spec fn avoid_the_edges(frame: Frame, gutters: [Gutter]) -> Bool {
     match gutter.direction {
       :vertical => 0 < rect.x and rect.x + rect.width < frame.width
       :horizontal => 0 < rect.y and rect.y + rect.height < frame.height
+    }
+  }
+}
+
+// Each gutter is at least a pixel long, and ends within the frame. An exact cover says nothing of a
+// gutter that has no pixels.
+pub spec fn run_within(frame: Frame, gutters: [Gutter]) -> Bool {
+  every gutter in gutters {
+    rect = gutter.rect
+    match gutter.direction {
+      :vertical => 0 <= rect.y < rect.y + rect.height <= frame.height
+      :horizontal => 0 <= rect.x < rect.x + rect.width <= frame.width
     }
   }
 }
