@@ -1,6 +1,8 @@
 # Notes
 
 ## Open questions about the spec
+- **Should importance move a cut, as well as choose the tree?** It doesn't, since the spec has subtrees take their natural shapes. So on a page of 1200 by 800, a 2:3 photo of importance 3 gets 477 pixels beside 715 for a square of importance 1, and both lose 11%. A cut at 534 would keep both limits, and score 692,000 against 593,000. Moving cuts would give fairer areas, and crop the lesser pictures more.
+- **Should a higher crop limit invite more cropping, or only allow it?** A picture with a higher limit takes more of the misfit, even if its neighbors could share it. So raising one limit from 20 to 100 lowers the best score by over 20,000 on about one page in ten. The alternative is to crop evenly until a limit is reached.
 - **What are the user's "random numbers"?** They're taken to be a seed. The package reads no clock and no other source of chance.
 - **Is there a gutter round the frame's edge?** It's taken that there isn't: gutters lie only between pictures. For a margin, pass a smaller frame.
 - **Whose is the crop limit?** The spec says "its limit" but doesn't list it among the inputs. Each picture has its own, a whole percentage of its area, 20 unless it's given.
