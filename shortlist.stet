@@ -63,6 +63,11 @@ pub fn Shortlist.offer(edit self, layout: Layout) {
   for i, kept in take worse {
     // These keep the proof short enough for an importer, who doesn't get proofs/found/.
     invariant front.is_prefix_of(@layouts) and @layouts.size <= @capacity
+    invariant are_distinct(@layouts)
+    invariant every at in 0..@layouts.size, later in i..waiting.size {
+      at == rank or not look_alike(@layouts[at], waiting[later])
+    }
+
     invariant every placed in @layouts, later in waiting[i..] { placed.score >= later.score }
     invariant every done in waiting[..i] {
       @layouts.has(done)
