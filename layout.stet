@@ -74,6 +74,7 @@ fn measure_parts(tree: Tree, pictures: [Picture], gutter: GutterWidth) -> List<(
 
   var extents = List.filled(pictures.size, Extent.of(pictures[0]))
   for i, cell in tree.cell_of {
+    // Before any are joined, each cell holds one picture and needs one pixel.
     invariant every extent in extents {
       extent.min_span(:vertical) == 1 and extent.min_span(:horizontal) == 1
     }

@@ -114,7 +114,9 @@ pub proof fn the_best_score_is_never_lost(search: Search, step: Int, steps: Int)
     tried.score <= last.shortlist.best_score()
   }
 
-  // The best score is at least the layout's after that step, and never falls from there.
+  // The best score is at least the layout's after that step.
   a_step_accounts_for_every_layout(search, step)
+
+  // It never falls from there.
   more_steps_never_score_worse(search, step + 1, steps)
 }

@@ -77,6 +77,7 @@ pub fn sketch(pictures: [Picture], frame: Frame, edit rng: Rng) -> Tree {
     invariant cell <= groups.size and every i in 0..cell { groups[i].members.size == 1 }
 
     while groups[cell].members.size > 1 {
+      // Splitting this group leaves the finished ones alone.
       invariant cell < groups.size and every i in 0..cell { groups[i].members.size == 1 }
       decreases groups[cell].members.size
 
