@@ -11,6 +11,7 @@ None.
 5. More budget never gives me a worse best score.
 6. The layouts that I'm offered differ from each other, and the best comes first. One that was found is only dropped while the search has one as good that's like it, or enough that are as good.
 7. I'm refused only if I give no pictures, or more than the frame has room for. Otherwise I get an answer, and never a panic.
+8. A search never keeps more than five layouts beyond the number that I asked for.
 
 ## Other rules
 - A cut goes where the pictures' shapes put it. Importance decides which tree wins, and no picture is cropped just to give another more area. So two pictures of the same shape and limit, alone in a frame, share it equally whatever their importance.

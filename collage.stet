@@ -103,7 +103,7 @@ pub fn arrange(
   claim if succeeds {
     after_steps(Search(pictures, frame, seed, count), budget) is some(last)
       and result.best_score() == last.shortlist.best_score()
-      and last.shortlist.capacity >= count
+      and count <= last.shortlist.capacity <= count + 5
       and is_outcome_of(result, last.shortlist.layouts, count)
   }
 

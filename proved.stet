@@ -81,6 +81,23 @@ pub proof fn no_layout_that_was_tried_beats_the_best(
   }
 }
 
+// Each good layout is compared with all that are kept, so this keeps an ordinary call fast. The 5
+// is README.md's, and is written out so that it doesn't follow `spare_layouts`.
+pub proof fn a_search_keeps_at_most_five_spares(
+  pictures: [Picture],
+  frame: Frame,
+  seed: Int,
+  count: Count,
+  steps: Budget,
+) {
+  require 1 <= pictures.size <= min(most_pictures(frame), Size.max_items())
+  claim if after_steps(Search(pictures, frame, seed, count), steps) is some(so_far) {
+    so_far.shortlist.layouts.size <= count + 5
+  } by {
+    search.steps_keep_the_capacity(Search(pictures, frame, seed, count), steps)
+  }
+}
+
 // So pictures are only refused if they couldn't be placed at all, by straight cuts or otherwise.
 pub proof fn no_more_pictures_could_fit(frame: Frame, rects: [Rect]) {
   require partition.are_visible(frame, rects), partition.are_spaced(frame, rects)

@@ -24,7 +24,7 @@ pub type Search {
 pub fn Search.new(pictures: [Picture], frame: Frame, seed: Int, count: Count) -> Search {
   require 1 <= pictures.size <= start.capacity(frame)
   claim result.pictures == pictures and result.frame == frame
-  claim result.shortlist.capacity >= count
+  claim count <= result.shortlist.capacity <= count + 5
 
   grid = start.grid(pictures, frame)
   layout = lay_out(grid, pictures, frame) else never
@@ -94,6 +94,15 @@ pub proof fn more_steps_never_score_worse(search: Search, fewer: Int, more: Int)
   }
 
   if fewer < more { more_steps_never_score_worse(search, fewer, more - 1) }
+}
+
+pub proof fn steps_keep_the_capacity(search: Search, steps: Int) {
+  require steps >= 0
+  claim if after_steps(search, steps) is some(last) {
+    last.shortlist.capacity == search.shortlist.capacity
+  }
+
+  if steps > 0 { steps_keep_the_capacity(search, steps - 1) }
 }
 
 pub proof fn a_step_accounts_for_every_layout(search: Search, steps: Int) {

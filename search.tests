@@ -141,3 +141,18 @@ test "asking for five layouts gives five, where asking for ten shows that the se
   expect arrange(pictures, page, 69, 1000, count: 10) is :acceptable(many) and many.size > 5
   expect arrange(pictures, page, 69, 1000, count: 5) is :acceptable(few) and few.size == 5
 }
+
+test "twelve photos get five layouts, from a search that never keeps more than ten" {
+  six = [(3, 2), (2, 3), (4, 3), (3, 4), (1, 1), (16, 9)].map(((width, height)) => {
+    Picture { width, height }
+  })
+
+  var search = Search(six + six, page, 1, 5), most_kept = 0
+  for _ in 0..20_000 {
+    search.step()
+    most_kept = max(most_kept, search.shortlist.layouts.size)
+  }
+
+  expect most_kept == 10
+  expect arrange(six + six, page, 1, 20_000) is :acceptable(layouts) and layouts.size == 5
+}
