@@ -1,5 +1,6 @@
 import random { Rng }
 import ./partition { Direction }
+import ./picture { Percent }
 import ./tests/helpers { is_within_limit }
 import ./tree { Cut }
 
@@ -120,11 +121,7 @@ test "a cut suits all the uncroppable pictures that lie along it, on either side
 fn picture_for(cell: Rect, edit rng: Rng) -> Picture {
   lost = if rng.chance(0.3) { 0 } else { rng.between(1, 50) }
   max_crop_percent = if rng.chance(0.1) { 100 } else { lost + 1 }
-  if rng.chance(0.5) {
-    Picture { width: cell.width * 100, height: cell.height * (100 - lost), max_crop_percent }
-  } else {
-    Picture { width: cell.width * (100 - lost), height: cell.height * 100, max_crop_percent }
-  }
+  picture_losing(cell, lost, rng.chance(0.5), max_crop_percent)
 }
 
 // The cuts are made first, anywhere, and the pictures are chosen to suit them. So the limits are
@@ -132,11 +129,27 @@ fn picture_for(cell: Rect, edit rng: Rng) -> Picture {
 // than the spare point.
 test "a tree keeps to its limits if cuts made by hand do with a point to spare" (seed: Int) {
   var rng = random.new(seed)
-  least = 10_000
+  (tree, by_hand) = cut_by_hand(10_000, 1000, edit rng)
+
+  var cell_of: List<Size> = List.filled_by(by_hand.cells.size, cell => cell)
+  rng.shuffle(edit cell_of)
+  var pictures = List<Picture>(), picture_in: List<Size> = List.filled(cell_of.size, 0)
+  for i, cell in cell_of {
+    pictures.push(picture_for(by_hand.cells[cell], edit rng))
+    picture_in[cell] = i
+  }
+
+  layout = lay_out(Tree(tree.cuts, picture_in), pictures, by_hand.frame) else panic("the tree fits")
+  expect layout.score >= 0
+}
+
+// Makes up to 30 cuts anywhere that leaves each cell at least `least` pixels a side. Picture i
+// belongs in cell i.
+fn cut_by_hand(least: Int, most_gutter: Int, edit rng: Rng) -> (Tree, Partition) {
   frame = Frame {
     width: rng.between(least, 50 * least),
     height: rng.between(least, 50 * least),
-    gutter: rng.between(0, least / 10),
+    gutter: rng.between(0, most_gutter),
   }
 
   var by_hand = Partition(frame), cuts = List<Cut>()
@@ -148,14 +161,84 @@ test "a tree keeps to its limits if cuts made by hand do with a point to spare" 
     cuts.push(cut)
   }
 
-  var cell_of: List<Size> = List.filled_by(cuts.size + 1, cell => cell)
-  rng.shuffle(edit cell_of)
-  var pictures = List<Picture>(), picture_in: List<Size> = List.filled(cell_of.size, 0)
-  for i, cell in cell_of {
-    pictures.push(picture_for(by_hand.cells[cell], edit rng))
-    picture_in[cell] = i
+  (Tree(cuts, List.filled_by(cuts.size + 1, cell => cell)), by_hand)
+}
+
+// Returns a picture that loses exactly `lost` percent of its width, or its height, in the cell.
+fn picture_losing(cell: Rect, lost: Percent, is_too_wide: Bool, limit: Percent) -> Picture {
+  (across, down) = if is_too_wide { (100, 100 - lost) } else { (100 - lost, 100) }
+  Picture { width: cell.width * across, height: cell.height * down, max_crop_percent: limit }
+}
+
+fn limit_from(least: Int, edit rng: Rng) -> Percent {
+  match rng.below(3) {
+    0 => least
+    1 => 100
+    else => rng.between(least, 100)
+  }
+}
+
+test "cuts that crop evenly are found, whatever limits allow them and however small the tiles" (
+  seed: Int,
+  is_too_wide: Bool,
+) {
+  var rng = random.new(seed)
+  (tree, by_hand) = cut_by_hand(10.pow(rng.below(5)), 10, edit rng)
+  lost = rng.below(60)
+  pictures =
+    by_hand.cells.map(cell => picture_losing(cell, lost, is_too_wide, limit_from(lost, edit rng)))
+
+  layout = lay_out(tree, pictures, by_hand.frame) else panic("the tree fits")
+  expect layout.tiles.map(tile => tile.rect) == by_hand.cells
+}
+
+test "pictures stop at their limits, and the others share the rest evenly whatever theirs are" (
+  seed: Int,
+  is_too_wide: Bool,
+) {
+  var rng = random.new(seed)
+  (tree, by_hand) = cut_by_hand(100_000, 10_000, edit rng)
+  most_lost = rng.between(1, 60)
+
+  // None stops at 0, since that needs a whole multiple of proportions that are very fine here.
+  losses =
+    by_hand.cells.map(_ => if rng.chance(0.3) { rng.between(1, most_lost) } else { most_lost })
+  pictures = List.filled_by(losses.size, i => {
+    limit = if losses[i] < most_lost { losses[i] } else { limit_from(most_lost + 1, edit rng) }
+    picture_losing(by_hand.cells[i], losses[i], is_too_wide, limit)
+  })
+
+  layout = lay_out(tree, pictures, by_hand.frame) else panic("the tree fits")
+  expect layout.score >= 0
+  for i, tile in layout.tiles {
+    expect (100.0 * tile.crop.lost()).is_near(F64(losses[i]), 0.25)
   }
 
-  layout = lay_out(Tree(cuts, picture_in), pictures, frame) else panic("the tree fits")
-  expect layout.score >= 0
+  raised = pictures.map(picture => {
+    if picture.max_crop_percent > most_lost {
+      Picture { ..picture, max_crop_percent: 100 }
+    } else {
+      picture
+    }
+  })
+
+  expect lay_out(tree, raised, by_hand.frame) == layout
+}
+
+// Small tiles are rounded by far more than a point, so some of these limits are only kept by luck.
+test "limits that an even layout keeps leave its tiles alone" (seed: Int) {
+  var rng = random.new(seed)
+  (tree, by_hand) = cut_by_hand(10.pow(rng.below(3)), 10, edit rng)
+  free = by_hand.cells.map(_ => {
+    Picture { width: rng.between(1, 16), height: rng.between(1, 16), max_crop_percent: 100 }
+  })
+
+  even = lay_out(tree, free, by_hand.frame) else panic("the tree fits")
+  limited = List.filled_by(free.size, i => {
+    crop = even.tiles[i].crop
+    needed = (100 * (crop.whole - crop.kept)).ceil_div(crop.whole)
+    Picture { ..free[i], max_crop_percent: limit_from(needed, edit rng) }
+  })
+
+  expect lay_out(tree, limited, by_hand.frame) == even
 }
