@@ -12,11 +12,15 @@ None.
 6. The layouts that I'm offered differ from each other, and the best comes first. One that was found is only dropped while the search has one as good that's like it, or enough that are as good.
 7. I'm refused only if I give no pictures, or more than the frame has room for. Otherwise I get an answer, and never a panic.
 8. A search never keeps more than five layouts beyond the number that I asked for.
+9. If a tree, cropped evenly, keeps each of my limits with a point to spare, then that's how it's laid out, and raising any of those limits leaves its tiles just as they are.
 
 ## Other rules
-- A cut goes where the pictures' shapes put it. Importance decides which tree wins, and no picture is cropped just to give another more area. So two pictures of the same shape and limit, alone in a frame, share it equally whatever their importance.
-- When a tree's shape isn't the frame's, pictures with higher crop limits take more of the cropping. A limit of 100 allows any tile at all.
-- A cut is rounded to the nearest pixel, unless that breaks a crop limit and another pixel might not. If a picture with a limit of 0 reaches right across one of its parts, it goes to the nearest place that lets that picture have its exact proportions, where the other limits allow. Otherwise it doesn't look ahead to how the cuts inside its parts will round.
+- A cut goes where the pictures' shapes put it. Importance decides which tree wins, and no picture is cropped just to give another more area. So two pictures of the same shape, alone in a frame, share it equally whatever their importance, unless one reaches its limit.
+- When a tree's shape isn't the frame's, its pictures share the cropping evenly. One that would pass its limit stops there, and the others share the rest evenly. A limit that isn't reached plays no part in where a cut goes. A limit of 100 allows any tile at all.
+- "Cropped evenly" is in whole pixels, with each cut rounded to the nearest. Rounding can cost a small tile more than a point, and if that breaks its limit, the limit counts as reached.
+- Once a limit is reached, a cut goes to the nearest pixel that keeps the limits, and leaves each later cut a pixel to round by. So a picture may stop a little short, and its nearest neighbors take the difference.
+- If a picture with a limit of 0 reaches right across one of a cut's parts, the cut goes to the nearest place that lets that picture have its exact proportions, where the other limits allow. That comes before even cropping. Pictures near it may stop up to a point shorter, to leave room for this.
+- If a tree can't keep its limits at all, its pictures go to their limits, and then share the rest evenly, even one with a limit of 0. That only shows in an overcropped outcome.
 - A crop that's exactly at its limit is acceptable. Rounding to whole pixels counts as cropping, so a limit of 0 needs a tile of exactly the picture's proportions.
 - The seed is the only source of chance. The package reads no clock.
 - Pictures are never rotated, and their order in the list doesn't say where they go.

@@ -1,9 +1,12 @@
 // Lays a tree of cuts out in a frame, in whole pixels.
 
+part proofs/even
+
+import ./leeway { can_shift_cropping, measure_leeway, place_cut }
 import ./partition { Frame, Gutter, GutterWidth, Partition, Rect }
 import ./picture { Crop, Picture }
 import ./score { score_tiles }
-import ./shape { Extent, place_cut }
+import ./shape { Extent, Space, share_evenly }
 import ./tree { Tree, needed_span }
 
 // Where one picture goes, and the cropping that it needs there.
@@ -43,13 +46,27 @@ pub fn lay_out(tree: Tree, pictures: [Picture], frame: Frame) -> Layout? {
   claim if result is some(layout) { layout.is_sound(pictures, frame) }
   claim if tree.fits(frame) { result is not none }
 
+  // If cropping evenly keeps the limits, that's how the tree is laid out.
+  claim if even_cuts(tree, aspects_of(pictures), frame) is some(even) {
+    if keeps_limits(even, tree, pictures) {
+      result is some(layout) and layout.tiles == tiles_of(even, tree, pictures)
+    }
+  } else {
+    result is none
+  }
+
   parts = try cut_frame(tree, pictures, frame)
+  tiles = tiles_of(parts, tree, pictures)
+  Layout { score: score_tiles(tiles, pictures), tiles, gutters: parts.gutters }
+}
+
+fn tiles_of(parts: Partition, tree: Tree, pictures: [Picture]) -> List<Tile> {
+  require parts.cells.size == tree.cell_of.size, pictures.size == tree.cell_of.size
+
   rects = parts.cells_in(tree.cell_of)
-  tiles = List.filled_by(rects.size, i => {
+  List.filled_by(rects.size, i => {
     Tile { rect: rects[i], crop: pictures[i].crop_to(rects[i].width, rects[i].height) }
   })
-
-  Layout { score: score_tiles(tiles, pictures), tiles, gutters: parts.gutters }
 }
 
 // True if the extent has the least spans of a cell that still awaits the cuts from number `next`
@@ -61,31 +78,34 @@ spec fn measures(extent: Extent, tree: Tree, next: Int, cell: Int, gutter: Int) 
       == min(needed_span(tree.cuts, next, cell, :horizontal, gutter), shape.too_long)
 }
 
-// Goes up the tree, and returns the extents of the two parts of each cut, from the last cut to the
-// first.
-fn measure_parts(tree: Tree, pictures: [Picture], gutter: GutterWidth) -> List<(Extent, Extent)> {
-  require pictures.size == tree.cell_of.size
-  claim result.size == tree.cuts.size
-  claim every i, (first, second) in result {
-    next = result.size - i
+spec fn measures_every_cut(parts: [(Extent, Extent)], tree: Tree, gutter: Int) -> Bool {
+  parts.size == tree.cuts.size and every i, (first, second) in parts {
+    next = parts.size - i
     measures(first, tree, next, tree.cuts[next - 1].cell, gutter)
       and measures(second, tree, next, next, gutter)
   }
+}
 
-  var extents = List.filled(pictures.size, Extent.of(pictures[0]))
+// Goes up the tree, and returns the extents of the two parts of each cut, from the last cut to the
+// first.
+fn measure_parts(tree: Tree, aspects: [F64], gutter: GutterWidth) -> List<(Extent, Extent)> {
+  require aspects.size == tree.cell_of.size
+  claim measures_every_cut(result, tree, gutter)
+
+  var extents = List.filled(aspects.size, Extent.of(aspects[0]))
   for i, cell in tree.cell_of {
     // Before any are joined, each cell holds one picture and needs one pixel.
     invariant every extent in extents {
       extent.min_span(:vertical) == 1 and extent.min_span(:horizontal) == 1
     }
 
-    extents[cell] = Extent.of(pictures[i])
+    extents[cell] = Extent.of(aspects[i])
   }
 
   var parts = List<(Extent, Extent)>()
   parts.reserve(tree.cuts.size)
   for k, cut in reverse tree.cuts {
-    invariant extents.size == pictures.size and parts.size == tree.cuts.size - k
+    invariant extents.size == aspects.size and parts.size == tree.cuts.size - k
     invariant every cell, extent in extents { measures(extent, tree, k, cell, gutter) }
     invariant every i, (first, second) in parts {
       next = tree.cuts.size - i
@@ -100,7 +120,7 @@ fn measure_parts(tree: Tree, pictures: [Picture], gutter: GutterWidth) -> List<(
   parts
 }
 
-// Goes down the tree, and makes each cut where its parts would have it.
+// Crops all the pictures evenly, unless that would break a limit.
 fn cut_frame(tree: Tree, pictures: [Picture], frame: Frame) -> Partition? {
   require pictures.size == tree.cell_of.size
   claim if result is some(parts) {
@@ -108,9 +128,65 @@ fn cut_frame(tree: Tree, pictures: [Picture], frame: Frame) -> Partition? {
   }
 
   claim if tree.fits(frame) { result is not none }
+  claim if even_cuts(tree, aspects_of(pictures), frame) is some(parts) {
+    if keeps_limits(parts, tree, pictures) { result == parts }
+  } else {
+    result is none
+  }
 
-  measured = measure_parts(tree, pictures, frame.gutter)
-  var parts = Partition(frame)
+  measured = measure_parts(tree, aspects_of(pictures), frame.gutter)
+  even = try cut_evenly(tree, measured, frame)
+  if tree.cuts.is_empty() or keeps_limits(even, tree, pictures) { return even }
+
+  (first, second) = measured[measured.size - 1]
+  factor = first.natural.joined(second.natural, tree.cuts[0].direction).factor_to_fill(frame)
+  if not can_shift_cropping(pictures, factor) { return even }
+
+  (firsts, cells) = measure_leeway(tree, pictures, frame, factor)
+  make_cuts(tree, measured, frame, (k, space) => {
+    place_cut(firsts[firsts.size - 1 - k], cells[k + 1], space)
+  })
+}
+
+fn aspects_of(pictures: [Picture]) -> List<F64> { pictures.map(picture => picture.aspect()) }
+
+// This isn't given the pictures, so their limits can't move a cut.
+fn cut_evenly(tree: Tree, measured: [(Extent, Extent)], frame: Frame) -> Partition? {
+  proved require measures_every_cut(measured, tree, frame.gutter)
+
+  make_cuts(tree, measured, frame, (k, space) => {
+    (first, second) = measured[measured.size - 1 - k]
+    share_evenly(first.natural, second.natural, space).round()
+  })
+}
+
+fn keeps_limits(parts: Partition, tree: Tree, pictures: [Picture]) -> Bool {
+  require parts.cells.size == tree.cell_of.size, pictures.size == tree.cell_of.size
+
+  for i, picture in pictures {
+    rect = parts.cells[tree.cell_of[i]]
+    if not picture.allows(picture.crop_to(rect.width, rect.height)) { return false }
+  }
+
+  true
+}
+
+// Goes down the tree, and makes each cut where `place` would have it, so long as that leaves every
+// picture a pixel. `place` is given the cut's number.
+fn make_cuts(
+  tree: Tree,
+  measured: [(Extent, Extent)],
+  frame: Frame,
+  place: pure fn(Int, Space) -> F64,
+) -> Partition? {
+  proved require measures_every_cut(measured, tree, frame.gutter)
+  claim if result is some(parts) {
+    parts.frame == frame and parts.cells.size == tree.cell_of.size
+  }
+
+  claim if tree.fits(frame) { result is not none }
+
+  var parts = Partition(frame, tree.cuts.size)
   for k, cut in tree.cuts {
     invariant parts.frame == frame and parts.cells.size == k + 1
     invariant if tree.fits(frame) {
@@ -128,8 +204,14 @@ fn cut_frame(tree: Tree, pictures: [Picture], frame: Frame) -> Partition? {
     if least > most { return none }
 
     across = cell.span(cut.direction.turned())
-    wanted = place_cut(first, second, cut.direction, F64(room), F64(across))
-    parts.cut(cut.cell, cut.direction, wanted.to_int_clamped(least, most))
+    space = Space {
+      direction: cut.direction,
+      room: F64(room),
+      across: F64(across),
+      gutter: F64(frame.gutter),
+    }
+
+    parts.cut(cut.cell, cut.direction, place(k, space).to_int_clamped(least, most))
   }
 
   parts

@@ -53,7 +53,7 @@ test "any tree of any pictures is laid out in a frame with room for them all in 
   if line <= min(frame.width, frame.height) { expect layout is not none }
 }
 
-test "a picture that may lose everything takes the misfit, however long the frame" {
+test "a picture that may lose everything takes what its neighbor can't, however long the frame" {
   pictures = [
     Picture { width: 3, height: 2 },
     Picture { width: 16, height: 9, max_crop_percent: 100 },
@@ -61,7 +61,7 @@ test "a picture that may lose everything takes the misfit, however long the fram
   tree = Tree([Cut { cell: 0, direction: :horizontal }], [0, 1])
   frame = Frame { width: 17, height: each(100, 1291, 0x7fff_ffff) }
   layout = lay_out(tree, pictures, frame) else panic("the tree fits")
-  expect layout.tiles[0].rect.height == 11 and layout.score >= 0
+  expect layout.tiles[0].rect.height == 14 and layout.score >= 0
 }
 
 // A search would hide a slip on one side of a cut, by finding the mirror image.

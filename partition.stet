@@ -128,12 +128,16 @@ inline fn Rect.strip(self, direction: Direction, offset: Int, span: Int) -> Rect
   }
 }
 
-// Returns the whole frame as one cell.
-pub fn Partition.new(frame: Frame) -> Partition {
+// Returns the whole frame as one cell, with memory set aside for that many cuts.
+pub fn Partition.new(frame: Frame, cuts: Size = 0) -> Partition {
   claim result.frame == frame and result.cells.size == 1
 
   whole = Rect { x: 0, y: 0, width: frame.width, height: frame.height }
-  Partition { frame, cells: [whole], gutters: [] }
+  var cells = List<Rect>(), gutters = List<Gutter>()
+  cells.reserve(cuts + 1)
+  gutters.reserve(cuts)
+  cells.push(whole)
+  Partition { frame, cells, gutters }
 }
 
 // Cuts a cell in two. It keeps its first `span` pixels, and what's beyond the gutter becomes the
@@ -153,7 +157,7 @@ pub fn Partition.cut(edit self, cell: Size, direction: Direction, span: Int) {
 // Returns the cells in another order, which names each of them once.
 pub fn Partition.cells_in(self, order: [Size]) -> List<Rect> {
   proved require is_permutation(order, range_list(0, @cells.size))
-  claim result.size == order.size
+  claim result.size == order.size and every i, cell in order { result[i] == @cells[cell] }
   claim covers_exactly(@frame, result, @gutters)
   claim are_visible(@frame, result) and are_spaced(@frame, result) and are_snug(@frame, result)
 

@@ -1,9 +1,12 @@
 // Rules that go beyond one call.
 
 import ./collage { Budget, Count, Frame, Layout, Outcome, Picture, Rect, arrange, most_pictures }
+import ./layout { even_tiles_stay, lay_out }
 import ./partition
+import ./score { respects_limits }
 import ./search { Search, after_steps }
 import ./shortlist { accounts_for }
+import ./tree { Tree }
 
 pub proof fn more_budget_never_worsens_the_best_score(
   pictures: [Picture],
@@ -114,4 +117,37 @@ spec fn square_of(rect: Rect, pitch: Int, columns: Int) -> Int {
   require pitch >= 1
 
   rect.y / pitch * columns + rect.x / pitch
+}
+
+// With every limit at 100 a tree is cropped evenly. Any limits that those tiles keep give the same
+// tiles, and so do any higher ones.
+pub proof fn limits_that_even_cropping_keeps_move_no_tile(
+  tree: Tree,
+  frame: Frame,
+  pictures: [Picture],
+  raised: [Picture],
+  free: [Picture],
+) {
+  require pictures.size == tree.cell_of.size
+  require only_raises_limits(pictures, raised), only_raises_limits(pictures, free)
+  require every picture in free { picture.max_crop_percent == 100 }
+  claim if lay_out(tree, free, frame) is some(even) and respects_limits(even.tiles, pictures) {
+    lay_out(tree, raised, frame) is some(layout)
+      and layout.tiles == even.tiles
+      and layout.score >= 0
+  }
+
+  prove if lay_out(tree, free, frame) is some(even) and respects_limits(even.tiles, pictures) {
+    respects_limits(even.tiles, raised)
+  }
+
+  even_tiles_stay(tree, frame, free, raised)
+}
+
+// True of the same pictures with limits that are as high or higher.
+spec fn only_raises_limits(before: [Picture], after: [Picture]) -> Bool {
+  before.size == after.size and every i, picture in before {
+    after[i].max_crop_percent >= picture.max_crop_percent
+      and after[i] == Picture { ..picture, max_crop_percent: after[i].max_crop_percent }
+  }
 }

@@ -1,0 +1,28 @@
+// Proves that limits which even cropping keeps don't change a tree's tiles.
+
+part of layout
+
+spec fn even_cuts(tree: Tree, aspects: [F64], frame: Frame) -> Partition? {
+  require aspects.size == tree.cell_of.size
+
+  cut_evenly(tree, measure_parts(tree, aspects, frame.gutter), frame)
+}
+
+pub proof fn even_tiles_stay(tree: Tree, frame: Frame, free: [Picture], limited: [Picture]) {
+  require free.size == tree.cell_of.size, limited.size == free.size
+  require every i in 0..free.size { free[i] == Picture { ..limited[i], max_crop_percent: 100 } }
+  claim if lay_out(tree, free, frame) is some(even) and score.respects_limits(even.tiles, limited) {
+    lay_out(tree, limited, frame) is some(layout) and layout.tiles == even.tiles
+  }
+
+  // The even cuts are the same for both, and limits of 100 always accept them.
+  prove identical(aspects_of(free), aspects_of(limited))
+
+  if even_cuts(tree, aspects_of(free), frame) is some(parts) {
+    prove keeps_limits(parts, tree, free)
+    prove tiles_of(parts, tree, free) == tiles_of(parts, tree, limited)
+    prove if score.respects_limits(tiles_of(parts, tree, limited), limited) {
+      keeps_limits(parts, tree, limited)
+    }
+  }
+}
