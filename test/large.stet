@@ -37,12 +37,18 @@ fn main() -> u8 {
   var steep = photos(62)
   for i, edit picture in steep { picture.importance = 1 << (62 - i) }
 
+  // The frieze is 15% too short for these, so some stop at their limits and it's cut twice.
+  frieze = Frame { width: 85_000_000, height: 1000 }
+  var mixed = copy dots
+  for i, edit picture in mixed { picture.max_crop_percent = 1 + i % 100 }
+
   results = [
     passes("12 photos", photos(12), poster, 20_000, 900_000),
     passes("100 photos", photos(100), poster, 20_000, 900_000),
     passes("1,000 photos", photos(1000), poster, 20_000, 800_000),
     passes("10,000 photos", photos(10_000), poster, 2000, 500_000),
     passes("100,000 photos in the widest frame", photos(100_000), widest, 100, 500_000),
+    passes("100,000 squares with mixed limits", mixed, frieze, 20, 750_000),
     passes(
       "100,000 dots in one row",
       dots,
