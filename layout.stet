@@ -197,6 +197,11 @@ fn make_cuts(
     }
 
     (first, second) = measured[measured.size - 1 - k]
+
+    // These keep the proof short enough for an importer, who doesn't get proofs/found/.
+    prove measures(first, tree, k + 1, cut.cell, frame.gutter)
+    prove measures(second, tree, k + 1, k + 1, frame.gutter)
+
     cell = parts.cells[cut.cell]
     room = cell.span(cut.direction) - frame.gutter
     least = first.min_span(cut.direction)
