@@ -137,6 +137,7 @@ pub proof fn limits_that_even_cropping_keeps_move_no_tile(
       and layout.score >= 0
   }
 
+  // Tiles that keep the lower limits keep the higher ones too.
   prove if lay_out(tree, free, frame) is some(even) and respects_limits(even.tiles, pictures) {
     respects_limits(even.tiles, raised)
   }
