@@ -10,9 +10,12 @@ None.
 4. A layout that crops one of my pictures beyond its limit is never offered as acceptable.
 5. More budget never gives me a worse best score.
 6. The layouts that I'm offered differ from each other, and the best comes first. One that was found is only dropped while the search has one as good that's like it, or enough that are as good.
-7. I'm refused only if I give no pictures, or more than the frame has room for. Otherwise I get an answer, and never a panic.
+7. I'm refused only if I give no pictures, or more than the frame has room for, or a spread that rule 11 refuses. Otherwise I get an answer, and never a panic.
 8. A search never keeps more than five layouts beyond the number that I asked for.
 9. If a tree, cropped evenly, keeps each of my limits with a point to spare, then that's how it's laid out, and raising any of those limits leaves its tiles just as they are.
+10. In every layout of a spread, even an overcropped one, each picture is wholly on a page that I allowed it, or is one that may cross and has a fifth of its width on each side of the fold.
+11. A lone picture that may cross fills a spread, if it has its fifth on each side. Any other spread is answered just when its pictures can be divided between the pages as their placings allow, with none crossing, so that each page has at least one and no more than it has room for. The budget plays no part.
+12. The other rules hold of a spread too. Without a fold, placings change nothing.
 
 ## Other rules
 - A cut goes where the pictures' shapes put it. Importance decides which tree wins, and no picture is cropped just to give another more area. So two pictures of the same shape, alone in a frame, share it equally whatever their importance, unless one reaches its limit.
@@ -24,6 +27,11 @@ None.
 - A crop that's exactly at its limit is acceptable. Rounding to whole pixels counts as cropping, so a limit of 0 needs a tile of exactly the picture's proportions.
 - The seed is the only source of chance. The package reads no clock.
 - Pictures are never rotated, and their order in the list doesn't say where they go.
-- A budget of 0 gives a plain grid, with as many rows as suit the pictures' typical shape. It's acceptable only if it keeps to the limits.
+- A budget of 0 gives a plain grid, with as many rows as suit the pictures' typical shape. It's acceptable only if it keeps to the limits. A spread gets one on each page, with the pictures divided by the pages' widths as far as placings and room allow.
 - Only the best score is sure not to fall with more budget. A better layout replaces all that are like it, so the others can change or become fewer. One that was replaced needn't come back, even once its replacement is gone.
 - Of two layouts with the same score, the one that was found first comes first.
+- The spine is as wide as the gutter, and starts half a gutter, rounded down, to the left of the fold. The pages are what's left on each side of it.
+- A spread's refusal gives the first reason that applies: a page has no pixel, a page would be empty, or the pages haven't room. Having no pictures, or too many for the whole frame, comes before those. A fold below 0 is past the frame's edge.
+- A cut may be put on the spine, but is never moved to make up a crossing picture's fifth.
+- Where nothing crosses, each page shares its cropping just as a frame of its own would. Where something does, cropping is shared as evenly as the cuts on the spine allow, and a limit never invites it.
+- A spread takes no more than about twice as long as the same call without a fold.
