@@ -12,6 +12,7 @@ pub module
 // This covers every module that's imported from here, so a valid request always gets its answer.
 must not panic
 
+import ./fold { can_divide_at, is_lone_crosser, leaves_two_pages, spine_end, spine_start }
 import ./layout
 import ./partition
 import ./picture
@@ -29,6 +30,7 @@ pub type Gutter = partition.Gutter
 
 pub type Importance = picture.Importance
 pub type Percent = picture.Percent
+pub type Placing = picture.Placing
 pub type Picture = picture.Picture
 pub type Trim = picture.Trim
 pub type Crop = picture.Crop
@@ -58,7 +60,14 @@ pub fn Outcome.best_score(self) -> Int {
   }
 }
 
-pub type Problem = no_pictures | too_many_pictures(Int)
+// A refusal gives the first of these that applies. The last three are only for spreads.
+pub type Problem =
+  | no_pictures
+  | too_many_pictures(Int)
+  | page_without_pixels
+  | empty_page
+  // The numbers of pictures that the left page and the right page have room for.
+  | no_room_on_pages(Int, Int)
 
 Problem is Shown {
   fn text(self) -> Text {
@@ -66,6 +75,10 @@ Problem is Shown {
       :no_pictures => "a collage needs at least one picture"
       :too_many_pictures(most) =>
         "the frame and its gutters have room for only {most.with_noun("picture", "pictures")}"
+      :page_without_pixels => "the fold leaves a page without a pixel"
+      :empty_page => "a page would be empty"
+      :no_room_on_pages(left, right) =>
+        "the pages have room for only {left} on the left and {right} on the right"
     }
   }
 }
@@ -80,10 +93,24 @@ pub fn arrange(
 ) -> Outcome fails Problem {
   claim never panics
   claim terminates
-  claim fails == (pictures.is_empty() or pictures.size > most_pictures(frame))
+  claim succeeds == can_arrange(pictures, frame)
   claim if pictures.is_empty() { fails :no_pictures }
   claim if pictures.size > most_pictures(frame) {
     fails :too_many_pictures(most) and most == most_pictures(frame)
+  }
+
+  claim if 1 <= pictures.size <= most_pictures(frame)
+      and frame.fold is some(at)
+      and not can_arrange(pictures, frame) {
+    if not leaves_two_pages(frame, at) {
+      fails :page_without_pixels
+    } else if any on_left: Int { can_divide_at(pictures, on_left) } {
+      fails :no_room_on_pages(left, right)
+        and left == most_on_left(frame, at)
+        and right == most_on_right(frame, at)
+    } else {
+      fails :empty_page
+    }
   }
 
   claim if succeeds and result is :acceptable(layouts) {
@@ -109,15 +136,45 @@ pub fn arrange(
 
   if pictures.is_empty() { fail :no_pictures }
   if pictures.size > start.capacity(frame) { fail :too_many_pictures(start.capacity(frame)) }
+  if frame.fold is not none and not fold.crosses_alone(pictures, frame) {
+    pages = fold.pages_of(frame) else fail :page_without_pixels
+    if not fold.division_by_placings(pictures).is_possible() { fail :empty_page }
+    if not fold.division_by_room(pictures, pages).is_possible() {
+      fail :no_room_on_pages(start.capacity(pages.left), start.capacity(pages.right))
+    }
+  }
 
   var search = Search(pictures, frame, seed, count)
   search.run(budget)
   outcome_of(search.shortlist.layouts, count)
 }
 
+// True of just the calls that get an answer.
+pub spec fn can_arrange(pictures: [Picture], frame: Frame) -> Bool {
+  if not (1 <= pictures.size <= most_pictures(frame)) { return false }
+
+  at = frame.fold else return true
+  is_lone_crosser(pictures, frame, at)
+    or (leaves_two_pages(frame, at) and any on_left: Int {
+      can_divide_at(pictures, on_left)
+        and on_left <= most_on_left(frame, at)
+        and pictures.size - on_left <= most_on_right(frame, at)
+    })
+}
+
+pub spec fn most_pictures(frame: Frame) -> Int { most_within(frame.width, frame) }
+
+pub spec fn most_on_left(frame: Frame, at: Int) -> Int {
+  most_within(spine_start(frame, at), frame)
+}
+
+pub spec fn most_on_right(frame: Frame, at: Int) -> Int {
+  most_within(frame.width - spine_end(frame, at), frame)
+}
+
 // A row of n pictures needs n pixels and n - 1 gutters, and so does a column.
-pub spec fn most_pictures(frame: Frame) -> Int {
-  (1 + (frame.width - 1) / (1 + frame.gutter)) * (1 + (frame.height - 1) / (1 + frame.gutter))
+spec fn most_within(width: Int, frame: Frame) -> Int {
+  (1 + (width - 1) / (1 + frame.gutter)) * (1 + (frame.height - 1) / (1 + frame.gutter))
 }
 
 // True if the outcome offers every acceptable one of the first `count` ranked layouts, or else

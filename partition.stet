@@ -6,7 +6,14 @@ pub type Length = Int where 1 <= it <= 0x7fff_ffff
 pub type GutterWidth = Int where 0 <= it <= 0x7fff_ffff
 
 // The area to fill, in pixels. Gutters lie between pictures, and not along the frame's edge.
-pub data Frame { width: Length, height: Length, gutter: GutterWidth = 0 }
+pub data Frame {
+  width: Length,
+  height: Length,
+  gutter: GutterWidth = 0,
+
+  // For a two-page spread, the number of pixels to the left of its fold.
+  fold: Int? = none,
+}
 
 // A rectangle in pixels, measured from the frame's top left corner.
 pub data Rect { x: Int, y: Int, width: Int, height: Int }

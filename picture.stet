@@ -6,6 +6,9 @@ import ./partition { Length }
 pub type Importance = Int where it >= 1
 pub type Percent = Int where 0 <= it <= 100
 
+// Where a picture may go in a spread. One that may cross the fold may also lie on either page.
+pub type Placing = either_page | left_page | right_page | may_cross
+
 // The width and height give proportions, so 3 by 2 means the same as 6000 by 4000.
 pub data Picture {
   width: Length,
@@ -14,6 +17,9 @@ pub data Picture {
 
   // The most of the picture's area that may be cropped away.
   max_crop_percent: Percent = 20,
+
+  // This is ignored in a frame that has no fold.
+  placing: Placing = :either_page,
 }
 
 // The edges that a picture is trimmed at.

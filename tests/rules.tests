@@ -132,12 +132,13 @@ test "small frames are covered exactly, or else have no room" (
 test "numbers of any size give honest crops, and areas that add up" (
   first: Picture,
   others: List<Picture>,
-  frame: Frame,
+  any_frame: Frame,
   seed: Int,
   budget: Steps,
   count: collage.Count,
 ) {
   pictures = [first] + others
+  frame = Frame { ..any_frame, fold: none }
   outcome = arrange(pictures, frame, seed, budget, count) catch :too_many_pictures(most) {
     expect most < pictures.size
     return
@@ -203,4 +204,10 @@ test "a picture that may not be cropped keeps its exact proportions" {
   outcome = arrange(pictures, page, seed: each(0..3), budget: 2000)
   expect outcome is :acceptable(_)
   expect layouts_of(outcome).all(layout => layout.tiles[0].crop.trim is :nothing)
+}
+
+test "without a fold, placings change nothing" (placings: [collage.Placing; 9], seed: Int) {
+  var placed = holiday_photos(20)
+  for i, edit picture in placed { picture.placing = placings[i] }
+  expect arrange(placed, page, seed, budget: 50) == arrange(holiday_photos(20), page, seed, 50)
 }
