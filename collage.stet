@@ -128,6 +128,15 @@ pub fn arrange(
   }
 
   claim if succeeds {
+    match result {
+      :acceptable(layouts) => every offered in layouts {
+        fold.respects_fold(offered.tiles, pictures, frame)
+      }
+      :overcropped(closest) => fold.respects_fold(closest.tiles, pictures, frame)
+    }
+  }
+
+  claim if succeeds {
     after_steps(Search(pictures, frame, seed, count), budget) is some(last)
       and result.best_score() == last.shortlist.best_score()
       and count <= last.shortlist.capacity <= count + 5

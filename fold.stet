@@ -1,6 +1,7 @@
-// Where a spread's pages lie, and whether its pictures can be divided between them.
+// Where a spread's pages lie, where its pictures may go, and how they can be divided.
 
-import ./partition { Frame }
+import ./layout { Tile }
+import ./partition { Frame, Rect }
 import ./picture { Picture, Placing }
 import ./start { capacity }
 
@@ -15,6 +16,21 @@ pub spec fn leaves_two_pages(frame: Frame, fold: Int) -> Bool {
 // True if a tile that starts at x has at least a fifth of its width on each side of the fold.
 pub spec fn has_its_fifths(x: Int, width: Int, fold: Int) -> Bool {
   5 * (fold - x) >= width and 5 * (x + width - fold) >= width
+}
+
+// True if the rectangle is wholly on a page that the placing allows, or may cross and does so with
+// a fifth on each side.
+pub spec fn is_well_placed(rect: Rect, placing: Placing, frame: Frame, fold: Int) -> Bool {
+  (rect.x + rect.width <= spine_start(frame, fold) and placing is not :right_page)
+    or (rect.x >= spine_end(frame, fold) and placing is not :left_page)
+    or (has_its_fifths(rect.x, rect.width, fold) and placing is :may_cross)
+}
+
+pub spec fn respects_fold(tiles: [Tile], pictures: [Picture], frame: Frame) -> Bool {
+  fold = frame.fold else return true
+  every i in 0..tiles.size {
+    i < pictures.size and is_well_placed(tiles[i].rect, pictures[i].placing, frame, fold)
+  }
 }
 
 pub spec fn is_lone_crosser(pictures: [Picture], frame: Frame, fold: Int) -> Bool {
@@ -45,12 +61,34 @@ pub fn pages_of(frame: Frame) -> Pages? {
   Pages { left: Frame { ..page, width: left }, right: Frame { ..page, width: right } }
 }
 
+// Returns the left page's share of the two. Each picture takes a gutter too, so each page counts
+// one.
+pub fn Pages.left_share(self) -> F64 {
+  F64(@left.width + @left.gutter) / F64(@left.width + @right.width + 2 * @left.gutter)
+}
+
 // True if a lone picture may fill the whole spread.
 pub fn crosses_alone(pictures: [Picture], frame: Frame) -> Bool {
   claim result == (frame.fold is some(fold) and is_lone_crosser(pictures, frame, fold))
 
   fold = frame.fold else return false
   pictures is [only] and only.placing is :may_cross and lies_across(0, frame.width, fold)
+}
+
+// True if a picture with this placing may have the rectangle, which lies in the frame.
+pub fn allows(rect: Rect, placing: Placing, frame: Frame, fold: Int) -> Bool {
+  proved require 0 <= rect.x < rect.x + rect.width <= frame.width
+  claim result == is_well_placed(rect, placing, frame, fold)
+
+  before = frame.gutter / 2
+  is_on_left = rect.x + rect.width + before <= fold
+  is_on_right = rect.x + before - frame.gutter >= fold
+  match placing {
+    :left_page => is_on_left
+    :right_page => is_on_right
+    :either_page => is_on_left or is_on_right
+    :may_cross => is_on_left or is_on_right or lies_across(rect.x, rect.width, fold)
+  }
 }
 
 fn lies_across(x: Int, width: Int, fold: Int) -> Bool {
@@ -83,6 +121,25 @@ pub fn division_by_room(pictures: [Picture], pages: Pages) -> Division {
 }
 
 pub fn Division.is_possible(self) -> Bool { @fewest <= @most }
+
+// Says of each picture whether it goes on the left page, so that just `on_left` of them do. Those
+// that name no page fill the left one first.
+pub fn divide(pictures: [Picture], on_left: Size) -> List<Bool> {
+  proved require can_divide_at(pictures, on_left)
+  claim result.size == pictures.size and result.count_of(true) == on_left
+  claim every i, picture in pictures {
+    picture.placing != if result[i] { :right_page } else { :left_page }
+  }
+
+  var spare = on_left - count_placed(pictures, :left_page), is_left = List<Bool>()
+  for picture in pictures {
+    takes_spare = spare > 0 and picture.placing is :either_page | :may_cross
+    if takes_spare { spare -= 1 }
+    is_left.push(takes_spare or picture.placing is :left_page)
+  }
+
+  is_left
+}
 
 fn count_placed(pictures: [Picture], placing: Placing) -> Size {
   pictures.count(picture => picture.placing == placing)

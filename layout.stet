@@ -2,6 +2,7 @@
 
 part proofs/even
 
+import ./fold
 import ./leeway { can_shift_cropping, measure_leeway, place_cut }
 import ./partition { Frame, Gutter, GutterWidth, Partition, Rect }
 import ./picture { Crop, Picture }
@@ -22,7 +23,8 @@ pub data Layout {
 }
 
 // True if the tiles and gutters cover the frame exactly, with one gutter between neighbors and an
-// unstretched picture in each tile, and the score's sign says whether the crop limits are kept.
+// unstretched picture in each tile, the pictures are kept out of any fold, and the score's sign
+// says whether the crop limits are kept.
 pub spec fn Layout.is_sound(self, pictures: [Picture], frame: Frame) -> Bool {
   rects = @tiles.map(tile => tile.rect)
   @tiles.size == pictures.size
@@ -34,13 +36,15 @@ pub spec fn Layout.is_sound(self, pictures: [Picture], frame: Frame) -> Bool {
     and partition.are_snug(frame, rects)
     and partition.avoid_the_edges(frame, @gutters)
     and partition.run_within(frame, @gutters)
+    and fold.respects_fold(@tiles, pictures, frame)
     and (@score >= 0) == score.respects_limits(@tiles, pictures)
     and every i, tile in @tiles {
       picture.fills_unstretched(pictures[i], tile.crop, tile.rect.width, tile.rect.height)
     }
 }
 
-// Returns none if the tree's gutters would leave some picture without a pixel.
+// Returns none if the tree's gutters would leave some picture without a pixel, or if a picture of
+// a spread would lie where it may not.
 pub fn lay_out(tree: Tree, pictures: [Picture], frame: Frame) -> Layout? {
   require pictures.size == tree.cell_of.size
   claim if result is some(layout) { layout.is_sound(pictures, frame) }
@@ -56,8 +60,23 @@ pub fn lay_out(tree: Tree, pictures: [Picture], frame: Frame) -> Layout? {
   }
 
   parts = try cut_frame(tree, pictures, frame)
+  if not keeps_out_of_fold(parts, tree, pictures) { return none }
+
   tiles = tiles_of(parts, tree, pictures)
   Layout { score: score_tiles(tiles, pictures), tiles, gutters: parts.gutters }
+}
+
+fn keeps_out_of_fold(parts: Partition, tree: Tree, pictures: [Picture]) -> Bool {
+  require parts.cells.size == tree.cell_of.size, pictures.size == tree.cell_of.size
+
+  at = parts.frame.fold else return true
+  for i, picture in pictures {
+    if not fold.allows(parts.cells[tree.cell_of[i]], picture.placing, parts.frame, at) {
+      return false
+    }
+  }
+
+  true
 }
 
 fn tiles_of(parts: Partition, tree: Tree, pictures: [Picture]) -> List<Tile> {
@@ -172,7 +191,7 @@ fn keeps_limits(parts: Partition, tree: Tree, pictures: [Picture]) -> Bool {
 }
 
 // Goes down the tree, and makes each cut where `place` would have it, so long as that leaves every
-// picture a pixel. `place` is given the cut's number.
+// picture a pixel. `place` is given the cut's number, and isn't asked about a cut on the spine.
 fn make_cuts(
   tree: Tree,
   measured: [(Extent, Extent)],
@@ -186,6 +205,7 @@ fn make_cuts(
 
   claim if tree.fits(frame) { result is not none }
 
+  spine = fold.pages_of(frame)?.left.width
   var parts = Partition(frame, tree.cuts.size)
   for k, cut in tree.cuts {
     invariant parts.frame == frame and parts.cells.size == k + 1
@@ -207,6 +227,12 @@ fn make_cuts(
     least = first.min_span(cut.direction)
     most = room - second.min_span(cut.direction)
     if least > most { return none }
+
+    if cut.on_spine and spine is some(x) {
+      if not (least <= x - cell.x <= most) { return none }
+      parts.cut(cut.cell, cut.direction, x - cell.x)
+      continue
+    }
 
     across = cell.span(cut.direction.turned())
     space = Space {

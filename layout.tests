@@ -42,8 +42,9 @@ test "a tree fits just when each picture can have a pixel" {
 test "any tree of any pictures is laid out in a frame with room for them all in a line" (
   first: Picture,
   others: List<(Picture, u8, Direction)>,
-  frame: Frame,
+  any_frame: Frame,
 ) {
+  frame = Frame { ..any_frame, fold: none }
   pictures = [first] + others.map(other => other.0)
   cuts =
     List.filled_by(others.size, k => Cut { cell: others[k].1 % (k + 1), direction: others[k].2 })

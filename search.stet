@@ -1,5 +1,6 @@
 // Lays out each tree that a walk proposes, and keeps the best layouts.
 
+import ./collage
 import ./layout { Layout, lay_out }
 import ./partition { Frame }
 import ./picture { Picture }
@@ -22,11 +23,11 @@ pub type Search {
 
 // Returns a search that has only the plain grid so far.
 pub fn Search.new(pictures: [Picture], frame: Frame, seed: Int, count: Count) -> Search {
-  require 1 <= pictures.size <= start.capacity(frame)
+  proved require collage.can_arrange(pictures, frame)
   claim result.pictures == pictures and result.frame == frame
   claim count <= result.shortlist.capacity <= count + 5
 
-  grid = start.grid(pictures, frame)
+  grid = start.first_tree(pictures, frame)
   layout = lay_out(grid, pictures, frame) else never
   walk = Walk(grid, layout.score, seed)
   capacity = count.saturating_add(spare_layouts)

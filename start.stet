@@ -3,6 +3,8 @@
 part proofs/grid
 
 import random { Rng }
+import ./collage
+import ./fold
 import ./partition { Direction, Frame, Length }
 import ./picture { Picture }
 import ./tree { Cut, Tree, needed_span }
@@ -13,6 +15,26 @@ pub fn capacity(frame: Frame) -> Int {
 }
 
 fn most_along(side: Length, frame: Frame) -> Length { (side + frame.gutter) / (1 + frame.gutter) }
+
+// Returns a grid, or for a spread a grid on each page. It can always be laid out.
+pub fn first_tree(pictures: [Picture], frame: Frame) -> Tree {
+  proved require collage.can_arrange(pictures, frame)
+  claim result.cell_of.size == pictures.size
+
+  if frame.fold is none or pictures.size == 1 { return grid(pictures, frame) }
+
+  pages = fold.pages_of(frame) else never
+  allowed = fold.division_by_room(pictures, pages)
+  by_width = (F64(pictures.size) * pages.left_share()).round()
+  is_left = fold.divide(pictures, by_width.to_int_clamped(allowed.fewest, allowed.most))
+
+  var left = List<Picture>(), right = List<Picture>()
+  for i, picture in pictures {
+    if is_left[i] { left.push(picture) } else { right.push(picture) }
+  }
+
+  Tree.facing(grid(left, pages.left).cuts, grid(right, pages.right).cuts, is_left)
+}
 
 // Returns the pictures in as many rows as suit their typical shape. It always fits the frame.
 pub fn grid(pictures: [Picture], frame: Frame) -> Tree {

@@ -5,9 +5,15 @@
 // and the second part is cell k + 1. So a loop over the cuts goes down the tree, a loop in reverse
 // goes up it, and no tree is too deep for the stack.
 
+import ./fold { leaves_two_pages, spine_end, spine_start }
 import ./partition { Direction, Frame }
 
-pub data Cut { cell: Size, direction: Direction }
+// A cut that's on the spine goes just there, and not where the pictures' shapes would put it.
+pub data Cut { cell: Size, direction: Direction, on_spine: Bool = false }
+  where not on_spine or direction is :vertical
+
+// The first cut of a spread in which nothing crosses.
+pub const between_pages = Cut { cell: 0, direction: :vertical, on_spine: true }
 
 pub type Tree {
   pub readonly cuts: List<Cut>,
@@ -40,9 +46,23 @@ pub spec fn needed_span(
 }
 
 // True if the frame has room for the tree's gutters, and a pixel for each picture.
+// Of a spread, this only covers a lone picture, and two pages with nothing crossing.
 pub spec fn Tree.fits(self, frame: Frame) -> Bool {
-  needed_span(@cuts, 0, 0, :vertical, frame.gutter) <= frame.width
-    and needed_span(@cuts, 0, 0, :horizontal, frame.gutter) <= frame.height
+  at = frame.fold else return fits_within(@cuts, 0, 0, frame.width, frame)
+  @cuts.is_empty()
+    or (@has_two_pages()
+      and leaves_two_pages(frame, at)
+      and fits_within(@cuts, 1, 0, spine_start(frame, at), frame)
+      and fits_within(@cuts, 1, 1, frame.width - spine_end(frame, at), frame))
+}
+
+pub spec fn fits_within(cuts: [Cut], next: Int, cell: Int, width: Int, frame: Frame) -> Bool {
+  needed_span(cuts, next, cell, :vertical, frame.gutter) <= width
+    and needed_span(cuts, next, cell, :horizontal, frame.gutter) <= frame.height
+}
+
+pub spec fn Tree.has_two_pages(self) -> Bool {
+  @cuts.size >= 1 and every k, cut in @cuts { cut.on_spine == (k == 0) }
 }
 
 // Makes a tree from its cuts and the picture in each of its cells.
@@ -55,6 +75,34 @@ pub fn Tree.new(take cuts: List<Cut>, picture_in: [Size]) -> Tree {
   Tree { cuts, cell_of: cells.sorted_by(cell => picture_in[cell]) }
 }
 
+// Joins the cuts of two pages at the spine. Each page's pictures go in its cells in order.
+pub fn Tree.facing(left: [Cut], right: [Cut], is_left: [Bool]) -> Tree {
+  proved require is_left.size == left.size + right.size + 2
+  proved require is_left.count_of(true) == left.size + 1
+  proved require every k, cut in left { cut.cell <= k and not cut.on_spine }
+  proved require every k, cut in right { cut.cell <= k and not cut.on_spine }
+
+  // The right page is cell 1. Its cuts come first, so that its cells are numbered on from there.
+  var cuts: List<Cut> = [between_pages]
+  for cut in right { cuts.push(Cut { ..cut, cell: cut.cell + 1 }) }
+  for cut in left {
+    cuts.push(Cut { ..cut, cell: left_cell(cut.cell, right.size) })
+  }
+
+  var cell_of = List<Size>(), on_left = 0
+  for i, goes_left in is_left {
+    cell_of.push(if goes_left { left_cell(on_left, right.size) } else { i - on_left + 1 })
+    if goes_left { on_left += 1 }
+  }
+
+  Tree { cuts, cell_of }
+}
+
+// Returns the number that a cell of the left page has in the whole spread.
+fn left_cell(cell: Size, right_cuts: Size) -> Int {
+  if cell == 0 { 0 } else { cell + right_cuts + 1 }
+}
+
 // Puts each of two pictures in the other's cell.
 pub fn Tree.swap_pictures(edit self, a: Size, b: Size) {
   require a < @cell_of.size, b < @cell_of.size
@@ -62,11 +110,11 @@ pub fn Tree.swap_pictures(edit self, a: Size, b: Size) {
   @cell_of.swap(a, b)
 }
 
-// Makes a vertical cut horizontal, or a horizontal one vertical.
+// Makes a vertical cut horizontal, or a horizontal one vertical. That takes it off the spine.
 pub fn Tree.turn_cut(edit self, cut: Size) {
   require cut < @cuts.size
 
-  @cuts[cut].direction = @cuts[cut].direction.turned()
+  @cuts[cut] = Cut { cell: @cuts[cut].cell, direction: @cuts[cut].direction.turned() }
 }
 
 // Has a cut divide another cell. The subtree beyond the cut goes with it.

@@ -24,3 +24,12 @@ test "a moved cut keeps its direction" {
   tree.move_cut(1, 0)
   expect tree.cuts[1] == Cut { cell: 0, direction: :horizontal }
 }
+
+test "two pages' cuts are joined by one on the spine" {
+  stacked = Cut { cell: 0, direction: :horizontal }
+  tree =
+    Tree.facing([stacked, Cut { ..stacked, cell: 1 }], [stacked], [false, true, true, false, true])
+  expect tree.cuts
+    == [between_pages, Cut { ..stacked, cell: 1 }, stacked, Cut { ..stacked, cell: 3 }]
+  expect tree.cell_of == [1, 0, 3, 2, 4]
+}

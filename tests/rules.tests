@@ -7,7 +7,13 @@ type Side = Int where 1 <= it <= 40
 type Small = Int where 1 <= it <= 5
 type Steps = Int where 0 <= it <= 150
 
-data SmallPicture { width: Small, height: Small, importance: Small, limit: collage.Percent }
+data SmallPicture {
+  width: Small,
+  height: Small,
+  importance: Small,
+  limit: collage.Percent,
+  placing: collage.Placing,
+}
 
 fn pictures_of(smalls: [SmallPicture]) -> List<Picture> {
   smalls.map(small => Picture {
@@ -15,6 +21,7 @@ fn pictures_of(smalls: [SmallPicture]) -> List<Picture> {
     height: small.height,
     importance: small.importance,
     max_crop_percent: small.limit,
+    placing: small.placing,
   })
 }
 
@@ -157,6 +164,58 @@ test "numbers of any size give honest crops, and areas that add up" (
 
     expect grown_area == i128(frame.width + frame.gutter) * i128(frame.height + frame.gutter)
   }
+}
+
+fn expect_clear_of_the_fold(layout: Layout, pictures: [Picture], frame: Frame, fold: Int) {
+  spine = fold - frame.gutter / 2
+  for i, tile in layout.tiles {
+    (left, right) = (tile.rect.x, tile.rect.x + tile.rect.width)
+    if right <= spine {
+      expect pictures[i].placing is not :right_page
+    } else if left >= spine + frame.gutter {
+      expect pictures[i].placing is not :left_page
+    } else {
+      expect pictures[i].placing is :may_cross
+      expect 5 * min(fold - left, right - fold) >= tile.rect.width
+    }
+  }
+}
+
+// refusals.tests checks that the refusals are right.
+test "small spreads are covered exactly, and keep their pictures out of the fold" (
+  smalls: List<SmallPicture>,
+  left: Side,
+  right: Side,
+  height: Side,
+  gutter: Small,
+  seed: Int,
+  budget: Steps,
+) {
+  pictures = pictures_of(smalls)
+  frame = Frame { width: left + right, height, gutter: gutter - 1, fold: left }
+  outcome = arrange(pictures, frame, seed, budget) catch _ { return }
+  expect_honest_crops(outcome, pictures)
+  expect_honest_scores(outcome, pictures)
+  expect outcome.best_score() >= arrange(pictures, frame, seed, budget / 2).best_score()
+  for layout in layouts_of(outcome) {
+    expect_each_pixel_painted_once(layout, frame)
+    expect_one_gutter_between_neighbors(layout, frame)
+    expect_clear_of_the_fold(layout, pictures, frame, left)
+  }
+}
+
+test "spreads of any size give honest crops, and keep their pictures out of the fold" (
+  pictures: List<Picture>,
+  any_frame: Frame,
+  eighths: Small,
+  seed: Int,
+  budget: Steps,
+) {
+  fold = any_frame.width * eighths / 8
+  frame = Frame { ..any_frame, gutter: any_frame.gutter % (1 + fold), fold }
+  outcome = arrange(pictures, frame, seed, budget) catch _ { return }
+  expect_honest_crops(outcome, pictures)
+  for layout in layouts_of(outcome) { expect_clear_of_the_fold(layout, pictures, frame, fold) }
 }
 
 const page = Frame { width: 1200, height: 800, gutter: 8 }

@@ -30,3 +30,24 @@ test "equal pictures get equal, uncropped tiles in any frame that's made for a g
   expect arrange(pictures, frame, seed: 1, budget: 0) is :acceptable([sheet])
     and sheet.tiles.all(tile => tile.rect.width == width and tile.rect.height == height)
 }
+
+test "with a budget of 0, equal pictures get a grid on each page that's made for one" (
+  left_columns: Places,
+  right_columns: Places,
+  rows: Places,
+  width: Side,
+  height: Side,
+  gutter: Gap,
+) {
+  columns = left_columns + right_columns
+  pictures = List.filled(columns * rows, Picture { width, height, placing: :may_cross })
+  frame = Frame {
+    width: columns * (width + gutter) - gutter,
+    height: rows * (height + gutter) - gutter,
+    gutter,
+    fold: left_columns * (width + gutter) - gutter + gutter / 2,
+  }
+
+  expect arrange(pictures, frame, seed: 1, budget: 0) is :acceptable([sheet])
+    and sheet.tiles.all(tile => tile.rect.width == width and tile.rect.height == height)
+}
