@@ -4,6 +4,7 @@ part proofs/even
 
 import ./fold
 import ./leeway { can_shift_cropping, measure_leeway, place_cut }
+import ./outline { blocks_of, outline_of }
 import ./partition { Frame, Gutter, GutterWidth, Partition, Rect }
 import ./picture { Crop, Picture }
 import ./score { score_tiles }
@@ -59,7 +60,12 @@ pub fn lay_out(tree: Tree, pictures: [Picture], frame: Frame) -> Layout? {
     result is none
   }
 
-  parts = try cut_frame(tree, pictures, frame)
+  parts = try if frame.fold is none {
+    cut_frame(tree, pictures, frame)
+  } else {
+    cut_spread(tree, pictures, frame)
+  }
+
   if not keeps_out_of_fold(parts, tree, pictures) { return none }
 
   tiles = tiles_of(parts, tree, pictures)
@@ -165,6 +171,32 @@ fn cut_frame(tree: Tree, pictures: [Picture], frame: Frame) -> Partition? {
   make_cuts(tree, measured, frame, (k, space) => {
     place_cut(firsts[firsts.size - 1 - k], cells[k + 1], space)
   })
+}
+
+// Crops the pictures as evenly as the cuts on the spine allow. If that would break a limit, each
+// block is cut as a frame of its own.
+fn cut_spread(tree: Tree, pictures: [Picture], frame: Frame) -> Partition? {
+  require pictures.size == tree.cell_of.size
+
+  outline = try outline_of(tree)
+  measured = measure_parts(tree, aspects_of(pictures), frame.gutter)
+  even = try cut_evenly(tree, measured, frame)
+  if keeps_limits(even, tree, pictures) { return even }
+
+  pages = fold.pages_of(frame) else return even
+  if outline.cuts.size != 1 { return even }
+  var spans = List.filled(tree.cuts.size, 0.0)
+  for i, block in blocks_of(tree, outline, pictures) {
+    cuts = block.branch.cuts
+    inner = Tree(cuts, List.filled_by(cuts.size + 1, cell => cell))
+    parts = cut_frame(inner, block.pictures, if i == 0 { pages.left } else { pages.right })
+      else return even
+    for k, cut in cuts {
+      spans[block.branch.numbers[k]] = F64(parts.first_span(k, cut.cell))
+    }
+  }
+
+  make_cuts(tree, measured, frame, (k, _) => spans[k])
 }
 
 fn aspects_of(pictures: [Picture]) -> List<F64> { pictures.map(picture => picture.aspect()) }

@@ -243,3 +243,37 @@ test "limits that an even layout keeps leave its tiles alone" (seed: Int) {
 
   expect lay_out(tree, limited, by_hand.frame) == even
 }
+
+// Returns up to 8 photos with limits of all kinds, in a random tree.
+fn random_page(edit rng: Rng) -> (Tree, List<Picture>) {
+  var cuts = List<Cut>(), pictures = List<Picture>()
+  for k in 0..rng.below(8) {
+    cuts.push(Cut { cell: rng.below(k + 1), direction: Direction.all[rng.below(2)] })
+  }
+
+  limits: List<Percent> = if rng.chance(0.3) { [20] } else { [0, 5, 20, 50, 100] }
+  for _ in 0..=cuts.size {
+    max_crop_percent = limits[rng.below(limits.size)]
+    pictures.push(Picture { width: rng.between(2, 4), height: rng.between(2, 4), max_crop_percent })
+  }
+
+  (Tree(cuts, List.filled_by(pictures.size, i => i)), pictures)
+}
+
+test "where nothing crosses, each page is cut just as a frame of its own" (seed: Int) {
+  var rng = random.new(seed)
+  (left_tree, left) = random_page(edit rng)
+  (right_tree, right) = random_page(edit rng)
+  page = Frame { width: rng.between(100, 900), height: rng.between(100, 900), gutter: rng.below(9) }
+  other = Frame { ..page, width: rng.between(100, 900) }
+  beyond = page.width + page.gutter
+
+  on_left = lay_out(left_tree, left, page) else panic("it fits")
+  on_right = lay_out(right_tree, right, other) else panic("it fits")
+  tree = Tree.facing(left_tree.cuts, right_tree.cuts, left.map(_ => true) + right.map(_ => false))
+  frame = Frame { ..page, width: beyond + other.width, fold: page.width + page.gutter / 2 }
+  expect lay_out(tree, left + right, frame)?.tiles
+    == on_left.tiles + on_right.tiles.map(tile => {
+      Tile { ..tile, rect: Rect { ..tile.rect, x: tile.rect.x + beyond } }
+    })
+}

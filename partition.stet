@@ -161,6 +161,14 @@ pub fn Partition.cut(edit self, cell: Size, direction: Direction, span: Int) {
   @cells.push(whole.strip(direction, beyond, whole.span(direction) - beyond))
 }
 
+// Returns the span that cut number k left to the cell that it divided.
+pub fn Partition.first_span(self, k: Size, cell: Size) -> Int {
+  require k < @gutters.size, cell < @cells.size
+
+  (gutter, first) = (@gutters[k], @cells[cell])
+  if gutter.direction is :vertical { gutter.rect.x - first.x } else { gutter.rect.y - first.y }
+}
+
 // Returns the cells in another order, which names each of them once.
 pub fn Partition.cells_in(self, order: [Size]) -> List<Rect> {
   proved require is_permutation(order, range_list(0, @cells.size))
