@@ -6,8 +6,8 @@ import random { Rng }
 import ./collage
 import ./fold
 import ./partition { Direction, Frame, Length }
-import ./picture { Picture }
-import ./tree { Cut, Tree, needed_span }
+import ./picture { Picture, Placing }
+import ./tree { Cut, Tree, between_pages, needed_span }
 
 // Returns the most pictures that the frame has room for, at one pixel each.
 pub fn capacity(frame: Frame) -> Int {
@@ -94,6 +94,14 @@ pub fn sketch(pictures: [Picture], frame: Frame, edit rng: Rng) -> Tree {
 
   var groups: List<Group> = [Group { members, aspect: F64(frame.width) / F64(frame.height) }]
   var cuts = List<Cut>()
+  if fold.pages_of(frame) is some(pages) and pictures.size >= 2 {
+    share = pages.left_share() + 0.2 * (rng.float() - 0.5)
+    on_left = groups[0].sort_by_page(pictures, share)
+    right = groups[0].split_at(pictures, :vertical, on_left.clamp(1, pictures.size - 1))
+    groups.push(right)
+    cuts.push(between_pages)
+  }
+
   for cell in 0..pictures.size {
     invariant share_out(groups, cuts, pictures)
     invariant cell <= groups.size and every i in 0..cell { groups[i].members.size == 1 }
@@ -130,19 +138,56 @@ fn Group.split(edit self, pictures: [Picture], direction: Direction, share: F64)
   claim @members.size + result.members.size == old @members.size
   claim @is_among(pictures) and result.is_among(pictures)
 
-  whole = @importance(pictures)
-  var size = 1, taken = F64(pictures[@members[0]].importance)
-  while size < @members.size - 1 {
-    next = F64(pictures[@members[size]].importance)
-    if taken + next / 2.0 > share * whole { break }
+  @split_at(pictures, direction, @count_within(pictures, share).clamp(1, @members.size - 1))
+}
+
+// Returns how many of the first members have about `share` of the group's importance.
+fn Group.count_within(self, pictures: [Picture], share: F64) -> Size {
+  proved require @is_among(pictures)
+  claim result <= @members.size
+
+  wanted = share * @importance(pictures)
+  var taken = 0.0
+  for size, i in @members {
+    next = F64(pictures[i].importance)
+    if taken + next / 2.0 > wanted { return size }
     taken += next
-    size += 1
   }
 
+  @members.size
+}
+
+// Keeps the first `size` members, and returns the rest.
+fn Group.split_at(edit self, pictures: [Picture], direction: Direction, size: Size) -> Group {
+  require 1 <= size < @members.size
+  proved require @is_among(pictures)
+  claim @members.size == size and size + result.members.size == old @members.size
+  claim @is_among(pictures) and result.is_among(pictures)
+
+  whole = @importance(pictures)
   var rest = Group { members: @members.split_off(size), aspect: @aspect }
-  @shrink(direction, taken / whole)
+  @shrink(direction, @importance(pictures) / whole)
   rest.shrink(direction, rest.importance(pictures) / whole)
   rest
+}
+
+table side(placing: Placing) -> Int {
+  :left_page                 => -1
+  :either_page or :may_cross => 0
+  :right_page                => 1
+}
+
+// Orders the members from left to right, and returns how many of them go left of the fold. Those
+// have about `share` of the importance, if their placings allow.
+fn Group.sort_by_page(edit self, pictures: [Picture], share: F64) -> Size {
+  proved require @is_among(pictures)
+  claim @is_among(pictures) and result <= @members.size == old @members.size
+
+  sides = pictures.map(picture => side(picture.placing))
+  @members.sort_by_int(i => sides[i])
+  fewest = @members.count(i => sides[i] < 0)
+  most = @members.count(i => sides[i] <= 0)
+  min(max(@count_within(pictures, share), fewest), most)
 }
 
 fn Group.shrink(edit self, direction: Direction, share: F64) {

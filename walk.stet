@@ -86,7 +86,10 @@ fn change(edit tree: Tree, edit rng: Rng) {
 
   count = tree.cell_of.size
   cut = rng.below(tree.cuts.size)
-  match rng.below(10) {
+
+  // A cut that's on the spine stays there, and pictures change pages by swaps and by other cuts'
+  // moves.
+  match if tree.cuts[cut].on_spine { 0 } else { rng.below(10) } {
     0..=4 => {
       a = rng.below(count)
       tree.swap_pictures(a, (a + 1 + rng.below(count - 1)) % count)

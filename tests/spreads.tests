@@ -1,0 +1,78 @@
+// Checks the layouts that a search finds for two-page spreads.
+
+import collage { Frame, Importance, Layout, Percent, Picture, Placing, Rect, arrange }
+
+const spread = Frame { width: 2408, height: 800, gutter: 8, fold: 1204 }
+const left_page = Rect { x: 0, y: 0, width: 1200, height: 800 }
+const right_page = Rect { x: 1208, y: 0, width: 1200, height: 800 }
+
+fn photo(
+  width: Int,
+  height: Int,
+  placing: Placing = :either_page,
+  importance: Importance = 1,
+  limit: Percent = 20,
+) -> Picture {
+  Picture { width, height, importance, max_crop_percent: limit, placing }
+}
+
+fn best_layout(pictures: [Picture], frame: Frame = spread, seed: Int = 1) -> Layout {
+  :acceptable(layouts) = arrange(pictures, frame, seed, 20_000) else panic("the limits can be kept")
+  layouts[0]
+}
+
+fn closest_layout(pictures: [Picture]) -> Layout {
+  :overcropped(closest) =
+    arrange(pictures, spread, 1, 20_000) else panic("the limits can't be kept")
+  closest
+}
+
+fn rects(layout: Layout) -> List<Rect> { layout.tiles.map(tile => tile.rect) }
+
+fn sizes(layout: Layout) -> List<(Int, Int)> {
+  rects(layout).map(rect => (rect.width, rect.height))
+}
+
+test "two photos each fill a page" {
+  best = best_layout([photo(16, 9, :left_page), photo(4, 3)])
+  expect rects(best) == [left_page, right_page] and best.score == 817_795
+  expect best.gutters.map(gutter => gutter.rect) == [Rect { x: 1200, y: 0, width: 8, height: 800 }]
+}
+
+test "an odd gutter has its extra pixel to the right of the fold" {
+  best = best_layout([photo(16, 9, :left_page), photo(4, 3)], Frame { ..spread, gutter: 9 })
+  expect rects(best) == [left_page, Rect { ..right_page, x: 1209, width: 1199 }]
+  expect best.score == 818_208
+}
+
+test "a crop limit gives way before the fold does" {
+  closest = closest_layout([photo(16, 9, :left_page, limit: 10), photo(4, 3)])
+  expect rects(closest) == [left_page, right_page] and closest.score == -56_250
+}
+
+test "without a fold, two photos share the frame though both name the left page" {
+  pictures = [photo(16, 9, :left_page), photo(4, 3, each(Placing.all))]
+  best = best_layout(pictures, Frame { ..spread, fold: none })
+  expect sizes(best) == [(1371, 800), (1029, 800)] and best.score == 925_783
+}
+
+test "an important photo gets the page that it names to itself" {
+  best = best_layout([photo(3, 2, :right_page, importance: 2), photo(3, 4), photo(2, 3)])
+  expect rects(best)[0] == right_page and sizes(best)[1..] == [(631, 800), (561, 800)]
+  expect best.score == 958_988
+}
+
+test "a panorama that may not cross is overcropped on its page" {
+  closest = closest_layout([photo(2, 1, importance: 2), photo(1, 1, :left_page)])
+  expect rects(closest) == [right_page, left_page] and closest.score == -183_333
+}
+
+test "twelve photos are divided between the pages far better than by hand" {
+  six = [photo(3, 2), photo(2, 3), photo(4, 3), photo(3, 4), photo(1, 1), photo(16, 9)]
+  var pictures = six[..] + six
+  pictures[0].importance = 4
+  frame = Frame { width: 7200, height: 3600, gutter: 30, fold: 3600 }
+  expect arrange(pictures, frame, seed: each(1..=5), budget: 20_000) is :acceptable(layouts)
+    and layouts.size == 5
+    and layouts[0].score >= 870_000
+}
