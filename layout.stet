@@ -4,11 +4,11 @@ part proofs/even
 
 import ./fold
 import ./leeway { can_shift_cropping, measure_leeway, place_cut }
-import ./outline { blocks_of, outline_of }
+import ./outline { Outline, outline_of }
 import ./partition { Frame, Gutter, GutterWidth, Partition, Rect }
 import ./picture { Crop, Picture }
 import ./score { score_tiles }
-import ./shape { Extent, Space, share_evenly }
+import ./shape { Extent, Shape, Space, share_evenly }
 import ./tree { Tree, needed_span }
 
 // Where one picture goes, and the cropping that it needs there.
@@ -161,11 +161,24 @@ fn cut_frame(tree: Tree, pictures: [Picture], frame: Frame) -> Partition? {
 
   measured = measure_parts(tree, aspects_of(pictures), frame.gutter)
   even = try cut_evenly(tree, measured, frame)
-  if tree.cuts.is_empty() or keeps_limits(even, tree, pictures) { return even }
+  if keeps_limits(even, tree, pictures) { return even }
+
+  shift_cropping(tree, pictures, measured, frame) else even
+}
+
+// Stops each picture at its limit, and has the others share the rest. Returns none if that can't
+// help.
+fn shift_cropping(
+  tree: Tree,
+  pictures: [Picture],
+  measured: [(Extent, Extent)],
+  frame: Frame,
+) -> Partition? {
+  if tree.cuts.is_empty() { return none }
 
   (first, second) = measured[measured.size - 1]
   factor = first.natural.joined(second.natural, tree.cuts[0].direction).factor_to_fill(frame)
-  if not can_shift_cropping(pictures, factor) { return even }
+  if not can_shift_cropping(pictures, factor) { return none }
 
   (firsts, cells) = measure_leeway(tree, pictures, frame, factor)
   make_cuts(tree, measured, frame, (k, space) => {
@@ -179,24 +192,63 @@ fn cut_spread(tree: Tree, pictures: [Picture], frame: Frame) -> Partition? {
   require pictures.size == tree.cell_of.size
 
   outline = try outline_of(tree)
+  if outline.branch.cuts.is_empty() { return cut_frame(tree, pictures, frame) }
+
   measured = measure_parts(tree, aspects_of(pictures), frame.gutter)
   even = try cut_evenly(tree, measured, frame)
   if keeps_limits(even, tree, pictures) { return even }
 
-  pages = fold.pages_of(frame) else return even
-  if outline.cuts.size != 1 { return even }
-  var spans = List.filled(tree.cuts.size, 0.0)
-  for i, block in blocks_of(tree, outline, pictures) {
-    cuts = block.branch.cuts
-    inner = Tree(cuts, List.filled_by(cuts.size + 1, cell => cell))
-    parts = cut_frame(inner, block.pictures, if i == 0 { pages.left } else { pages.right })
-      else return even
-    for k, cut in cuts {
-      spans[block.branch.numbers[k]] = F64(parts.first_span(k, cut.cell))
+  recut_blocks(tree, pictures, outline, measured, even)
+}
+
+// Cuts each block that breaks a limit again, as a frame of its own.
+fn recut_blocks(
+  tree: Tree,
+  pictures: [Picture],
+  outline: Outline,
+  measured: [(Extent, Extent)],
+  take even: Partition,
+) -> Partition? {
+  frames = outline.frames(even)
+  shapes = block_shapes(outline, measured, pictures[0].aspect())
+  var is_strained = List.filled(frames.size, false)
+  for i, picture in pictures {
+    cell = tree.cell_of[i]
+    rect = even.cells[cell]
+    if not picture.allows(picture.crop_to(rect.width, rect.height)) {
+      is_strained[outline.block_of[cell]] = true
     }
   }
 
-  make_cuts(tree, measured, frame, (k, _) => spans[k])
+  var spans = List<F64>()
+  for i, frame in frames {
+    if not is_strained[i] or not can_shift_cropping(pictures, shapes[i].factor_to_fill(frame)) {
+      continue
+    }
+
+    block = outline.block(i, tree, pictures)
+    inner = measure_parts(block.tree, aspects_of(block.pictures), frame.gutter)
+    parts = shift_cropping(block.tree, block.pictures, inner, frame) else continue
+    if spans.is_empty() {
+      spans = List.filled_by(tree.cuts.size, k => F64(even.first_span(k, tree.cuts[k].cell)))
+    }
+
+    for k, cut in block.tree.cuts { spans[block.numbers[k]] = F64(parts.first_span(k, cut.cell)) }
+  }
+
+  if spans.is_empty() { even } else { make_cuts(tree, measured, even.frame, (k, _) => spans[k]) }
+}
+
+// Returns each block's natural shape. `lone` is the aspect ratio of a tree that has no cuts.
+fn block_shapes(outline: Outline, measured: [(Extent, Extent)], lone: F64) -> List<Shape> {
+  var shapes = List.filled(outline.branch.cuts.size + 1, Shape { aspect: lone })
+  for k, cut in outline.branch.cuts {
+    (first, second) = measured[measured.size - 1 - outline.branch.numbers[k]]
+    shapes[cut.cell] = first.natural
+    shapes[k + 1] = second.natural
+  }
+
+  shapes
 }
 
 fn aspects_of(pictures: [Picture]) -> List<F64> { pictures.map(picture => picture.aspect()) }

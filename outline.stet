@@ -1,6 +1,7 @@
 // Takes a spread's tree apart. Its outline is the cuts on the spine and those that lead to them.
 // The outline divides the frame into blocks, and each block is cut as a frame of its own.
 
+import ./partition { Frame, Partition }
 import ./picture { Picture }
 import ./tree { Cut, Tree }
 
@@ -51,11 +52,19 @@ fn kind_of(cut: Cut) -> Kind {
   if cut.on_spine { :spine } else if cut.direction is :vertical { :vertical } else { :horizontal }
 }
 
+pub type Outline {
+  // Each of this branch's cells is a block.
+  pub readonly branch: Branch,
+
+  // The block that each of the whole tree's cells is in.
+  pub readonly block_of: List<Size>,
+}
+  claim every block in @block_of { block <= @branch.cuts.size }
+  claim every k in @branch.numbers { k + 1 < @block_of.size }
+
 // Returns none if the tree's cuts on the spine can't all be there, or shouldn't be.
-pub fn outline_of(tree: Tree) -> Branch? {
-  claim if result is some(outline) {
-    every k in outline.numbers { k < tree.cuts.size }
-  }
+pub fn outline_of(tree: Tree) -> Outline? {
+  claim if result is some(outline) { outline.block_of.size == tree.cell_of.size }
 
   // Once a cut is joined, the cell beyond it is free to hold what the cut's subtree has.
   var contents = List.filled(tree.cell_of.size, Content.block)
@@ -65,40 +74,57 @@ pub fn outline_of(tree: Tree) -> Branch? {
     contents[k + 1] = content
   }
 
-  var outline = Branch {}
+  var branch = Branch {}, block_of: List<Size> = List.filled(tree.cell_of.size, 0)
   for k, cut in tree.cuts {
-    if contents[k + 1] is :block { continue }
-
-    made_by = outline.numbers.find_where(number => number + 1 == cut.cell)
-    _ = outline.add(cut, if made_by is some(i) { i + 1 } else { 0 }, k)
+    home = block_of[cut.cell]
+    block_of[k + 1] = if contents[k + 1] is :block { home } else { branch.add(cut, home, k) }
   }
 
-  outline
+  Outline { branch, block_of }
 }
 
-// A subtree with no cut on the spine, and the picture in each of its cells.
-pub data Block { branch: Branch = Branch {}, pictures: List<Picture> }
+// Returns a frame of each block's size, once the whole tree is cut.
+pub fn Outline.frames(self, parts: Partition) -> List<Frame> {
+  require parts.cells.size == @block_of.size
+  claim result.size == @branch.cuts.size + 1
 
-// Returns the block in each of the outline's cells.
-pub fn blocks_of(tree: Tree, outline: Branch, pictures: [Picture]) -> List<Block> {
-  require pictures.size == tree.cell_of.size
-
-  var in_cell = copy pictures
-  for i, cell in tree.cell_of { in_cell[cell] = pictures[i] }
-
-  // Each cell's block, and its number within that.
-  var homes: List<(Size, Size)> = [(0, 0)]
-  var blocks: List<Block> = [Block { pictures: [in_cell[0]] }]
-  for k, cut in tree.cuts {
-    if outline.numbers.get(blocks.size - 1) == k {
-      homes.push((blocks.size, 0))
-      blocks.push(Block { pictures: [in_cell[k + 1]] })
-    } else {
-      (home, cell) = homes[cut.cell]
-      homes.push((home, blocks[home].branch.add(cut, cell, k)))
-      blocks[home].pictures.push(in_cell[k + 1])
-    }
+  var frames =
+    List.filled(@branch.cuts.size + 1, Frame { width: 1, height: 1, gutter: parts.frame.gutter })
+  for cell, rect in parts.cells {
+    // A block's first cell is in its top left corner.
+    block = @block_of[cell]
+    corner = parts.cells[if block == 0 { 0 } else { @branch.numbers[block - 1] + 1 }]
+    edit frame = frames[block]
+    frame.width = max(frame.width, rect.x + rect.width - corner.x)
+    frame.height = max(frame.height, rect.y + rect.height - corner.y)
   }
 
-  blocks
+  frames
+}
+
+// A subtree with no cut on the spine.
+pub data Block { tree: Tree, pictures: List<Picture>, numbers: List<Size> }
+  where pictures.size == tree.cell_of.size and numbers.size == tree.cuts.size
+
+// Returns one block, with the numbers that its cuts have in the whole tree.
+pub fn Outline.block(self, block: Size, tree: Tree, pictures: [Picture]) -> Block {
+  require pictures.size == tree.cell_of.size, @block_of.size == tree.cell_of.size
+
+  // The number that each cell has within the block, and the picture that's in it.
+  var cells: List<(Size, Size)> = List.filled(pictures.size, (0, 0))
+  for i, cell in tree.cell_of { cells[cell].1 = i }
+
+  first = if block == 0 { 0 } else { @branch.numbers[block - 1] + 1 }
+  var branch = Branch {}, inside: List<Picture> = [pictures[cells[first].1]]
+  for k, cut in tree.cuts {
+    if k < first or @block_of[k + 1] != block { continue }
+    cells[k + 1].0 = branch.add(cut, cells[cut.cell].0, k)
+    inside.push(pictures[cells[k + 1].1])
+  }
+
+  Block {
+    tree: Tree(branch.cuts, List.filled_by(inside.size, i => i)),
+    pictures: inside,
+    numbers: branch.numbers,
+  }
 }
