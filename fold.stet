@@ -91,7 +91,7 @@ pub fn allows(rect: Rect, placing: Placing, frame: Frame, fold: Int) -> Bool {
   }
 }
 
-fn lies_across(x: Int, width: Int, fold: Int) -> Bool {
+pub fn lies_across(x: Int, width: Int, fold: Int) -> Bool {
   proved require 0 <= x < x + width <= 0x7fff_ffff
   claim result == has_its_fifths(x, width, fold)
 

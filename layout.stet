@@ -2,6 +2,7 @@
 
 part proofs/even
 
+import ./balance { balance_evenly }
 import ./fold
 import ./leeway { can_shift_cropping, measure_leeway, place_cut }
 import ./outline { Outline, outline_of }
@@ -9,7 +10,7 @@ import ./partition { Frame, Gutter, GutterWidth, Partition, Rect }
 import ./picture { Crop, Picture }
 import ./score { score_tiles }
 import ./shape { Extent, Shape, Space, share_evenly }
-import ./tree { Tree, needed_span }
+import ./tree { Tree, between_pages, needed_span }
 
 // Where one picture goes, and the cropping that it needs there.
 pub data Tile { rect: Rect, crop: Crop }
@@ -82,7 +83,10 @@ fn keeps_out_of_fold(parts: Partition, tree: Tree, pictures: [Picture]) -> Bool 
     }
   }
 
-  true
+  // Other cuts may fall on the spine by chance, but then the pages weren't cut as frames of their
+  // own. The search can reach the same tiles by a tree that's cut on the spine first.
+  tree.cuts.first() == between_pages
+    or parts.cells.any(rect => fold.lies_across(rect.x, rect.width, at))
 }
 
 fn tiles_of(parts: Partition, tree: Tree, pictures: [Picture]) -> List<Tile> {
@@ -195,10 +199,37 @@ fn cut_spread(tree: Tree, pictures: [Picture], frame: Frame) -> Partition? {
   if outline.branch.cuts.is_empty() { return cut_frame(tree, pictures, frame) }
 
   measured = measure_parts(tree, aspects_of(pictures), frame.gutter)
-  even = try cut_evenly(tree, measured, frame)
+  even = try cut_spread_evenly(tree, outline, measured, frame)
   if keeps_limits(even, tree, pictures) { return even }
 
   recut_blocks(tree, pictures, outline, measured, even)
+}
+
+// This isn't given the pictures either.
+fn cut_spread_evenly(
+  tree: Tree,
+  outline: Outline,
+  measured: [(Extent, Extent)],
+  frame: Frame,
+) -> Partition? {
+  rough = try cut_evenly(tree, measured, frame)
+  if outline.branch.cuts.size <= 1 { return rough }
+
+  spans = balance_evenly(outline, block_shapes(outline, measured), rough)
+  cut_along(tree, outline, spans, measured, frame)
+}
+
+// Gives the outline's cuts these spans, and crops each block evenly.
+fn cut_along(
+  tree: Tree,
+  outline: Outline,
+  spans: [F64],
+  measured: [(Extent, Extent)],
+  frame: Frame,
+) -> Partition? {
+  make_cuts(tree, measured, frame, (k, space) => {
+    if outline.position_of(k) is some(at) { spans[at] } else { even_span(measured, k, space) }
+  })
 }
 
 // Cuts each block that breaks a limit again, as a frame of its own.
@@ -210,7 +241,7 @@ fn recut_blocks(
   take even: Partition,
 ) -> Partition? {
   frames = outline.frames(even)
-  shapes = block_shapes(outline, measured, pictures[0].aspect())
+  shapes = block_shapes(outline, measured)
   var is_strained = List.filled(frames.size, false)
   for i, picture in pictures {
     cell = tree.cell_of[i]
@@ -239,9 +270,9 @@ fn recut_blocks(
   if spans.is_empty() { even } else { make_cuts(tree, measured, even.frame, (k, _) => spans[k]) }
 }
 
-// Returns each block's natural shape. `lone` is the aspect ratio of a tree that has no cuts.
-fn block_shapes(outline: Outline, measured: [(Extent, Extent)], lone: F64) -> List<Shape> {
-  var shapes = List.filled(outline.branch.cuts.size + 1, Shape { aspect: lone })
+// Returns each block's natural shape.
+fn block_shapes(outline: Outline, measured: [(Extent, Extent)]) -> List<Shape> {
+  var shapes = List.filled(outline.branch.cuts.size + 1, measured[0].0.natural)
   for k, cut in outline.branch.cuts {
     (first, second) = measured[measured.size - 1 - outline.branch.numbers[k]]
     shapes[cut.cell] = first.natural
@@ -257,10 +288,14 @@ fn aspects_of(pictures: [Picture]) -> List<F64> { pictures.map(picture => pictur
 fn cut_evenly(tree: Tree, measured: [(Extent, Extent)], frame: Frame) -> Partition? {
   proved require measures_every_cut(measured, tree, frame.gutter)
 
-  make_cuts(tree, measured, frame, (k, space) => {
-    (first, second) = measured[measured.size - 1 - k]
-    share_evenly(first.natural, second.natural, space).round()
-  })
+  make_cuts(tree, measured, frame, (k, space) => even_span(measured, k, space))
+}
+
+fn even_span(measured: [(Extent, Extent)], k: Size, space: Space) -> F64 {
+  require k < measured.size
+
+  (first, second) = measured[measured.size - 1 - k]
+  share_evenly(first.natural, second.natural, space).round()
 }
 
 fn keeps_limits(parts: Partition, tree: Tree, pictures: [Picture]) -> Bool {

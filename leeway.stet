@@ -137,32 +137,46 @@ fn cropped_shape(tree: Tree, cells: [Leeway], factor: F64) -> Shape {
 
 // Returns the factor to crop all the pictures by, so that they fill the frame though some stop at
 // their limits. `even` would do if none stopped.
-//
-// This is the secant method. The further it goes, the fewer pictures still give, so it closes in
-// from below and doesn't meet limits beyond its answer. It usually takes a few rounds.
 fn common_factor(tree: Tree, cells: [Leeway], frame: Frame, even: F64, loosest: Percent) -> F64 {
   require cells.size == tree.cell_of.size
 
+  // The level is the factor or its inverse, whichever is above 1.
   is_widening = even > 1.0
   half_pixel = 0.5 / F64(max(frame.width, frame.height))
+  enough = level_to_fill(min(even, 1.0 / even), half_pixel, loosest, level => {
+    shape = cropped_shape(tree, cells, if is_widening { level } else { 1.0 / level })
+    left = shape.factor_to_fill(frame)
+    if is_widening { 1.0 / left } else { left }
+  })
 
-  // The level is the factor or its inverse, whichever is above 1. `filled` rises with it, to 1.
-  var level = 1.0, filled = min(even, 1.0 / even), slope = filled
+  if is_widening { enough } else { 1.0 / enough }
+}
+
+// Returns the level of cropping at which `filled_at` rises to 1. At level 1, nothing is cropped and
+// it's `uncropped`.
+//
+// This is the secant method. The further it goes, the fewer pictures still give, so it closes in
+// from below and doesn't meet limits beyond its answer. It usually takes a few rounds.
+pub fn level_to_fill(
+  uncropped: F64,
+  tolerance: F64,
+  loosest: Percent,
+  filled_at: fn(F64) -> F64,
+) -> F64 {
+  var level = 1.0, filled = uncropped, slope = filled
   for _ in 0..50 {
     rise = (1.0 - filled) / slope
     level += rise
-    if (1.0 - filled).abs() < half_pixel or level * least_kept(loosest) >= 1.0 { break }
+    if (1.0 - filled).abs() < tolerance or level * least_kept(loosest) >= 1.0 { break }
 
-    shape = cropped_shape(tree, cells, if is_widening { level } else { 1.0 / level })
-    left = shape.factor_to_fill(frame)
-    now = if is_widening { 1.0 / left } else { left }
+    now = filled_at(level)
     (slope, filled) = ((now - filled) / rise, now)
 
     // No more cropping would help, so the tree can't keep its limits.
     if slope <= 0.0 { break }
   }
 
-  if is_widening { level } else { 1.0 / level }
+  level
 }
 
 fn Leeway.step(self, direction: Direction) -> Step {

@@ -83,6 +83,15 @@ pub fn outline_of(tree: Tree) -> Outline? {
   Outline { branch, block_of }
 }
 
+// Returns the number that the tree's cut k has in the outline, if it's there.
+pub fn Outline.position_of(self, k: Size) -> Size? {
+  require k + 1 < @block_of.size
+  claim if result is some(at) { at < @branch.cuts.size }
+
+  block = @block_of[k + 1]
+  if block > 0 and @branch.numbers[block - 1] == k { block - 1 } else { none }
+}
+
 // Returns a frame of each block's size, once the whole tree is cut.
 pub fn Outline.frames(self, parts: Partition) -> List<Frame> {
   require parts.cells.size == @block_of.size

@@ -1,0 +1,255 @@
+// Places the cuts of a spread's outline, where some pictures cross and others face each other.
+//
+// The spine sets the widths of two facing blocks, so they seldom want the same height, and can't
+// both be cropped as the rest are. Going down the outline, each cut goes where the worst crop on
+// either side of it is least. A level measures that crop: at level 1.25, a tile may have from 0.8
+// to 1.25 times its picture's aspect ratio.
+
+import ./leeway { level_to_fill }
+import ./outline { Outline }
+import ./partition { Direction, Partition }
+import ./shape { Shape, Space }
+import ./tree { Cut }
+
+// The shapes that a block can take at some level.
+data Reach { narrowest: Shape, widest: Shape }
+
+fn Reach.of(natural: Shape, level: F64) -> Reach {
+  Reach {
+    narrowest: Shape { ..natural, aspect: natural.aspect / level },
+    widest: Shape { ..natural, aspect: natural.aspect * level },
+  }
+}
+
+fn Reach.heights(self, space: Space) -> (F64, F64) {
+  (above_zero(@widest.span(space)), above_zero(@narrowest.span(space)))
+}
+
+// A block that's narrower than its gutters has a height below 0. This keeps such heights in order,
+// and lets them be divided by.
+fn above_zero(height: F64) -> F64 {
+  if height < 0.5 { 0.25 / (1.0 - height) } else { height }
+}
+
+// The heights that a subtree can take, at the width that it has.
+data Heights {
+  least: F64,
+  most: F64,
+
+  // What the level would have to be multiplied by, for all its parts that stand side by side to
+  // agree on a height.
+  strain: F64 = 0.0,
+}
+
+fn Heights.joined(self, other: Heights, direction: Direction, gutter: F64) -> Heights {
+  strain = max(@strain, other.strain)
+  if direction is :horizontal {
+    return Heights {
+      least: @least + gutter + other.least,
+      most: @most + gutter + other.most,
+      strain,
+    }
+  }
+
+  (least, most) = (max(@least, other.least), min(@most, other.most))
+  Heights { least, most, strain: max(strain, (least / most).sqrt()) }
+}
+
+// Returns 1 if the level is just enough for the subtree to have this height, and less if it isn't.
+fn Heights.fill(self, height: F64) -> F64 {
+  1.0 / max(@strain, max(@least / height, height / @most))
+}
+
+// What a plan knows of one of the outline's cells, and of the cut that makes it.
+data Cell {
+  // Where that cut's gutter begins, if it's vertical.
+  x: F64,
+  height: F64,
+
+  // These are worked out anew for each place that's tried.
+  left: F64 = 0.0,
+  right: F64 = 0.0,
+  heights: Heights = Heights { least: 0.0, most: 0.0 },
+}
+
+// An outline whose cuts are placed one by one, from the first.
+type Plan { cuts: List<Cut>, cells: List<Cell>, width: F64, gutter: F64 }
+  claim @cells.size == @cuts.size + 1 and every k, cut in @cuts { cut.cell <= k }
+
+// Until its turn comes, each vertical cut is taken to be where it is in `rough`.
+fn Plan.new(outline: Outline, rough: Partition) -> Plan {
+  require rough.cells.size == outline.block_of.size
+  claim result.cuts == outline.branch.cuts
+
+  height = F64(rough.frame.height)
+  var cells: List<Cell> = [Cell { x: 0.0, height }]
+  for k in outline.branch.numbers { cells.push(Cell { x: F64(rough.gutters[k].rect.x), height }) }
+  Plan {
+    cuts: outline.branch.cuts,
+    cells,
+    width: F64(rough.frame.width),
+    gutter: F64(rough.frame.gutter),
+  }
+}
+
+// Sets the sides of each cell, as they are after the first `count` cuts.
+fn Plan.find_sides(edit self, count: Size) {
+  require count <= @cuts.size
+
+  @cells[0].left = 0.0
+  @cells[0].right = @width
+  for k in 0..count {
+    (cut, x) = (@cuts[k], @cells[k + 1].x)
+    @cells[k + 1].right = @cells[cut.cell].right
+    if cut.direction is :vertical {
+      @cells[k + 1].left = x + @gutter
+      @cells[cut.cell].right = x
+    } else {
+      @cells[k + 1].left = @cells[cut.cell].left
+    }
+  }
+}
+
+// Returns what cut k divides, and how far that is from the frame's left edge.
+fn Plan.space_of(edit self, k: Size) -> (Space, F64) {
+  require k < @cuts.size
+
+  @find_sides(k)
+  (direction, cell) = (@cuts[k].direction, @cells[@cuts[k].cell])
+  width = cell.right - cell.left
+  (span, across) = if direction is :vertical { (width, cell.height) } else { (cell.height, width) }
+  (Space { direction, room: span - @gutter, across, gutter: @gutter }, cell.left)
+}
+
+// Returns the heights of cut k's two parts, given the least and the most of each block.
+fn Plan.measure(
+  edit self,
+  k: Size,
+  heights_of: fn(Size, Space) -> (F64, F64),
+) -> (Heights, Heights) {
+  require k < @cuts.size
+
+  @find_sides(@cuts.size)
+  gutter = @gutter
+  for block, edit cell in @cells {
+    space = Space { direction: :horizontal, room: 0.0, across: cell.right - cell.left, gutter }
+    (least, most) = heights_of(block, space)
+    cell.heights = Heights { least, most }
+  }
+
+  for later in reverse k + 1..@cuts.size {
+    cut = @cuts[later]
+    @cells[cut.cell].heights =
+      @cells[cut.cell].heights.joined(@cells[later + 1].heights, cut.direction, gutter)
+  }
+
+  (@cells[@cuts[k].cell].heights, @cells[k + 1].heights)
+}
+
+// Returns how nearly the blocks beneath cut k can fill its cell.
+fn Plan.fill(edit self, k: Size, reaches: [Reach]) -> F64 {
+  require k < @cuts.size, reaches.size == @cells.size
+
+  (first, second) = @measure(k, (block, space) => reaches[block].heights(space))
+  first.joined(second, @cuts[k].direction, @gutter).fill(@cells[@cuts[k].cell].height)
+}
+
+// Moves a vertical cut to where the fill is best, and returns that fill. This is a golden-section
+// search, which starts from where the cut is so that it can't end anywhere worse.
+fn Plan.slide(edit self, k: Size, reaches: [Reach]) -> F64 {
+  require k < @cuts.size, reaches.size == @cells.size
+
+  (space, left) = @space_of(k)
+  var low = left, high = left + space.room, best = @cells[k + 1].x, best_fill = @fill(k, reaches)
+  for _ in 0..60 {
+    if high - low < 1.0 { break }
+
+    tried = best + 0.382 * (if high - best > best - low { high - best } else { low - best })
+    @cells[k + 1].x = tried
+    fill = @fill(k, reaches)
+    (better, worse) = if fill > best_fill { (tried, best) } else { (best, tried) }
+    if worse < better { low = worse } else { high = worse }
+    (best, best_fill) = (better, max(fill, best_fill))
+  }
+
+  @cells[k + 1].x = best
+  best_fill
+}
+
+// Returns the span for cut k's first part that keeps the level lowest. `natural` has each block's
+// shape, and `reach_at` says what one can take at a level.
+fn Plan.fairest_span(
+  edit self,
+  k: Size,
+  natural: [Shape],
+  reach_at: fn(Size, F64) -> Reach,
+) -> F64 {
+  require k < @cuts.size, natural.size == @cells.size
+
+  (space, left) = @space_of(k)
+  if @cuts[k].on_spine { return @cells[k + 1].x - left }
+
+  var reaches = natural.map(shape => Reach.of(shape, 1.0))
+  half_pixel = 0.5 / max(space.room, space.across)
+  level = level_to_fill(@fill_best(k, reaches), half_pixel, 100, level => {
+    for block, edit reach in reaches { reach = reach_at(block, level) }
+    @fill_best(k, reaches)
+  })
+
+  if space.direction is :vertical { return @cells[k + 1].x - left }
+
+  // Facing blocks may need a higher level than the cell does. Then the others have room to spare,
+  // and each part goes equally far into its range.
+  (first, second) = @measure(k, (block, at) => Reach.of(natural[block], level).heights(at))
+  (ours, theirs) = (first.give(), second.give())
+  even = first.least + (space.room - first.least - second.least) * ours / (ours + theirs)
+
+  (upper, lower) = @measure(k, (block, at) => reach_at(block, level).heights(at))
+  (low, high) = allowed_heights(upper, lower, space.room)
+  if low <= high { min(max(even, low), high) } else { (low + high) / 2.0 }
+}
+
+fn Plan.fill_best(edit self, k: Size, reaches: [Reach]) -> F64 {
+  require k < @cuts.size, reaches.size == @cells.size
+
+  if @cuts[k].direction is :vertical { @slide(k, reaches) } else { @fill(k, reaches) }
+}
+
+// Returns the size of the range. It's never quite 0, so that two can share by it.
+fn Heights.give(self) -> F64 { max(@most - @least, 1e-9 * @most) }
+
+// Returns the least and the most height that two stacked parts allow the first.
+fn allowed_heights(first: Heights, second: Heights, room: F64) -> (F64, F64) {
+  (max(first.least, room - second.most), min(first.most, room - second.least))
+}
+
+// Gives cut k's first part that span.
+fn Plan.place(edit self, k: Size, span: F64) {
+  require k < @cuts.size
+
+  (space, left) = @space_of(k)
+  cut = @cuts[k]
+  if cut.direction is :vertical {
+    @cells[k + 1].x = left + span
+    @cells[k + 1].height = space.across
+  } else {
+    @cells[k + 1].height = space.room - span
+    @cells[cut.cell].height = span
+  }
+}
+
+// Returns the span of each of the outline's cuts, given each block's shape. This isn't given the
+// pictures, so their limits can't move a cut.
+pub fn balance_evenly(outline: Outline, natural: [Shape], rough: Partition) -> List<F64> {
+  require rough.cells.size == outline.block_of.size, natural.size == outline.branch.cuts.size + 1
+  claim result.size == outline.branch.cuts.size
+
+  var plan = Plan(outline, rough), spans = List<F64>()
+  for k in 0..outline.branch.cuts.size {
+    span = plan.fairest_span(k, natural, (block, level) => Reach.of(natural[block], level)).round()
+    plan.place(k, span)
+    spans.push(span)
+  }
+
+  spans
+}
