@@ -5,8 +5,8 @@
 // either side of it is least. A level measures that crop: at level 1.25, a tile may have from 0.8
 // to 1.25 times its picture's aspect ratio.
 
-import ./leeway { level_to_fill }
-import ./outline { Outline }
+import ./leeway { Leeway, allowed_cuts, cropped_shape, level_to_fill, round_within_limits }
+import ./outline { Block, Outline }
 import ./partition { Direction, Partition }
 import ./shape { Shape, Space }
 import ./tree { Cut }
@@ -252,4 +252,68 @@ pub fn balance_evenly(outline: Outline, natural: [Shape], rough: Partition) -> L
   }
 
   spans
+}
+
+// The same, but each picture stops at its limit, and the others share the rest.
+pub fn balance_within_limits(
+  outline: Outline,
+  natural: [Shape],
+  blocks: [Block],
+  even: Partition,
+) -> List<F64> {
+  require even.cells.size == outline.block_of.size, natural.size == outline.branch.cuts.size + 1
+  require blocks.size == natural.size
+  claim result.size == outline.branch.cuts.size
+
+  cells = blocks.map(block => block.pictures.map(picture => Leeway.of(picture)))
+  wholes = List.filled_by(blocks.size, i => joined_from(blocks[i].tree.cuts, cells[i], 0)[0])
+  frames = outline.frames(even)
+  var plan = Plan(outline, even), spans = List<F64>()
+  for k, cut in outline.branch.cuts {
+    share = plan.fairest_span(k, natural, (block, level) => {
+      // Blocks that were all at their limits would leave the cuts between them no room to round.
+      margin = if cut.direction is :vertical { 1.0 / F64(frames[block].height) } else { 0.0 }
+      (tree, whole) = (blocks[block].tree, wholes[block])
+      Reach {
+        narrowest: whole.short_of_limits(cropped_shape(tree, cells[block], 1.0 / level), margin),
+        widest: whole.short_of_limits(cropped_shape(tree, cells[block], level), margin),
+      }
+    })
+
+    span = if cut.on_spine { share } else { plan.round(k, share, wholes) }
+    plan.place(k, span)
+    spans.push(span)
+  }
+
+  spans
+}
+
+// Returns the whole number of pixels nearest to `share` that keeps the limits of all the blocks
+// beneath cut k.
+fn Plan.round(edit self, k: Size, share: F64, blocks: [Leeway]) -> F64 {
+  require k < @cuts.size, blocks.size == @cells.size
+
+  (space, _) = @space_of(k)
+  parts = joined_from(@cuts, blocks, k + 1)
+  (first, second) = (parts[@cuts[k].cell], parts[k + 1])
+  round_within_limits(share, first, second, space, slack => {
+    if space.direction is :vertical { return allowed_cuts(first, second, space, slack) }
+
+    (upper, lower) = @measure(k, (block, at) => blocks[block].allowed_spans(at, slack))
+    allowed_heights(upper, lower, space.room)
+  })
+}
+
+// Returns the leeway of each cell, as it is before the cuts from number `next` on are made.
+fn joined_from(cuts: [Cut], cells: [Leeway], next: Size) -> List<Leeway> {
+  require cells.size == cuts.size + 1
+  proved require every k, cut in cuts { cut.cell <= k }
+  claim result.size == cells.size
+
+  var joined = copy cells
+  for k in reverse next..cuts.size {
+    joined[cuts[k].cell] = joined[cuts[k].cell].joined(joined[k + 1], cuts[k].direction)
+  }
+
+  joined
 }

@@ -97,3 +97,66 @@ test "a cut isn't moved to make up a crossing picture's fifth" {
   expect lay_out(tree, [photo(1505, 800), photo(895, 800)], spread) is some(layout)
     and layout.tiles[0].rect == Rect { x: 0, y: 0, width: 1505, height: 800 }
 }
+
+fn limited(pictures: [Picture], edit rng: Rng) -> List<Picture> {
+  limits: [Percent; 5] = [3, 8, 15, 30, 100]
+  pictures.map(picture => Picture { ..picture, max_crop_percent: limits[rng.below(5)] })
+}
+
+test "a band's cut keeps the limits just when some pixel does, and then the worst crop is least" (
+  seed: Int,
+) {
+  var rng = random.new(seed)
+  free = [about(2400, 400, edit rng), about(1200, 400, edit rng), about(1200, 400, edit rng)]
+  pictures = limited(free, edit rng)
+  layout = lay_out(band_over_pages(), pictures, spread) else panic("it fits")
+  least = least_loss_from(0, pictures)
+  expect (layout.score >= 0) == (least < 1.0)
+  if least < 1.0 { expect worst_loss(layout).is_near(least, 0.003) }
+}
+
+test "a column's cut keeps the limits if some pixels would keep them a point stricter" {
+  var rng = random.new(each(0..40))
+  free = [(1900, 400), (700, 400), (1200, 400), (500, 800)].map(((w, h)) => about(w, h, edit rng))
+  strict = limited(free, edit rng)
+  least = least_loss_with_column(strict)
+  if least == 1.0 { return }
+
+  pictures =
+    strict.map(one => Picture { ..one, max_crop_percent: min(one.max_crop_percent + 1, 100) })
+  layout = lay_out(column_and_band_over_pages(), pictures, spread) else panic("it fits")
+  expect layout.score >= 0 and worst_loss(layout) <= least + 0.003
+}
+
+test "where one of a page's pictures stops at its limit, the band shares the rest with the other" {
+  cuts = band_over_pages().cuts + [Cut { cell: 1, direction: :vertical }]
+  pictures = [
+    photo(2408, 440),
+    photo(596, 440, 2),
+    photo(1200, 440),
+    photo(596, 440, each(20, 100)),
+  ]
+  layout = lay_out(Tree(cuts, [0, 1, 2, 3]), pictures, spread) else panic("it fits")
+  losses = layout.tiles.map(tile => tile.crop.lost())
+  expect layout.score >= 0 and losses[1] > 0.015 and losses[0].is_near(losses[3], 0.005)
+}
+
+test "a band is cut to suit a picture that may not be cropped" {
+  cuts = band_over_pages().cuts + [Cut { cell: 1, direction: :vertical }]
+  pictures = [photo(6, 1), photo(16, 9, 0), photo(3, 1), photo(4, 3)]
+  frame = Frame { ..spread, height: each(780..820) }
+  expect lay_out(Tree(cuts, [0, 1, 2, 3]), pictures, frame) is some(layout) and layout.score >= 0
+}
+
+test "limits that a spread's even layout keeps leave its tiles alone" (seed: Int) {
+  var rng = random.new(seed)
+  free = [(1900, 400), (700, 400), (1200, 400), (500, 800)].map(((w, h)) => about(w, h, edit rng))
+  even = lay_out(column_and_band_over_pages(), free, spread) else panic("it fits")
+  pictures = List.filled_by(free.size, i => {
+    crop = even.tiles[i].crop
+    needed = (100 * (crop.whole - crop.kept)).ceil_div(crop.whole)
+    Picture { ..free[i], max_crop_percent: if rng.chance(0.5) { needed } else { 100 } }
+  })
+
+  expect lay_out(column_and_band_over_pages(), pictures, spread) == even
+}

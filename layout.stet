@@ -2,7 +2,7 @@
 
 part proofs/even
 
-import ./balance { balance_evenly }
+import ./balance { balance_evenly, balance_within_limits }
 import ./fold
 import ./leeway { can_shift_cropping, measure_leeway, place_cut }
 import ./outline { Outline, outline_of }
@@ -190,8 +190,8 @@ fn shift_cropping(
   })
 }
 
-// Crops the pictures as evenly as the cuts on the spine allow. If that would break a limit, each
-// block is cut as a frame of its own.
+// Crops the pictures as evenly as the cuts on the spine allow. If that would break a limit, the
+// outline moves to suit the limits, and then each block is cut as a frame of its own.
 fn cut_spread(tree: Tree, pictures: [Picture], frame: Frame) -> Partition? {
   require pictures.size == tree.cell_of.size
 
@@ -199,10 +199,22 @@ fn cut_spread(tree: Tree, pictures: [Picture], frame: Frame) -> Partition? {
   if outline.branch.cuts.is_empty() { return cut_frame(tree, pictures, frame) }
 
   measured = measure_parts(tree, aspects_of(pictures), frame.gutter)
-  even = try cut_spread_evenly(tree, outline, measured, frame)
-  if keeps_limits(even, tree, pictures) { return even }
+  var parts = try cut_spread_evenly(tree, outline, measured, frame)
+  if keeps_limits(parts, tree, pictures) { return parts }
 
-  recut_blocks(tree, pictures, outline, measured, even)
+  natural = block_shapes(outline, measured)
+  var strained = strained_blocks(tree, pictures, outline, natural, parts)
+  if outline.branch.cuts.size > 1 and not strained.is_empty() {
+    blocks = List.filled_by(natural.size, block => outline.block(block, tree, pictures))
+    spans = balance_within_limits(outline, natural, blocks, parts)
+    parts = try cut_along(tree, outline, spans, measured, frame)
+    strained = strained_blocks(tree, pictures, outline, natural, parts)
+  }
+
+  if strained.is_empty() { return parts }
+
+  spans = recut_blocks(tree, pictures, outline, strained, parts)
+  make_cuts(tree, measured, frame, (k, _) => spans[k])
 }
 
 // This isn't given the pictures either.
@@ -232,42 +244,49 @@ fn cut_along(
   })
 }
 
-// Cuts each block that breaks a limit again, as a frame of its own.
+// Returns the blocks in which a limit is broken, and where another picture might take over.
+fn strained_blocks(
+  tree: Tree,
+  pictures: [Picture],
+  outline: Outline,
+  natural: [Shape],
+  parts: Partition,
+) -> List<(Size, Frame)> {
+  var is_broken = List.filled(natural.size, false)
+  for i, cell in tree.cell_of {
+    rect = parts.cells[cell]
+    if not pictures[i].allows(pictures[i].crop_to(rect.width, rect.height)) {
+      is_broken[outline.block_of[cell]] = true
+    }
+  }
+
+  var strained = List<(Size, Frame)>()
+  for block, frame in outline.frames(parts) {
+    if is_broken[block] and can_shift_cropping(pictures, natural[block].factor_to_fill(frame)) {
+      strained.push((block, frame))
+    }
+  }
+
+  strained
+}
+
+// Returns the span of each cut, once these blocks are cut again as frames of their own.
 fn recut_blocks(
   tree: Tree,
   pictures: [Picture],
   outline: Outline,
-  measured: [(Extent, Extent)],
-  take even: Partition,
-) -> Partition? {
-  frames = outline.frames(even)
-  shapes = block_shapes(outline, measured)
-  var is_strained = List.filled(frames.size, false)
-  for i, picture in pictures {
-    cell = tree.cell_of[i]
-    rect = even.cells[cell]
-    if not picture.allows(picture.crop_to(rect.width, rect.height)) {
-      is_strained[outline.block_of[cell]] = true
-    }
-  }
-
-  var spans = List<F64>()
-  for i, frame in frames {
-    if not is_strained[i] or not can_shift_cropping(pictures, shapes[i].factor_to_fill(frame)) {
-      continue
-    }
-
-    block = outline.block(i, tree, pictures)
-    inner = measure_parts(block.tree, aspects_of(block.pictures), frame.gutter)
-    parts = shift_cropping(block.tree, block.pictures, inner, frame) else continue
-    if spans.is_empty() {
-      spans = List.filled_by(tree.cuts.size, k => F64(even.first_span(k, tree.cuts[k].cell)))
-    }
-
+  strained: [(Size, Frame)],
+  even: Partition,
+) -> List<F64> {
+  var spans = List.filled_by(tree.cuts.size, k => F64(even.first_span(k, tree.cuts[k].cell)))
+  for (number, frame) in strained {
+    block = outline.block(number, tree, pictures)
+    measured = measure_parts(block.tree, aspects_of(block.pictures), frame.gutter)
+    parts = shift_cropping(block.tree, block.pictures, measured, frame) else continue
     for k, cut in block.tree.cuts { spans[block.numbers[k]] = F64(parts.first_span(k, cut.cell)) }
   }
 
-  if spans.is_empty() { even } else { make_cuts(tree, measured, even.frame, (k, _) => spans[k]) }
+  spans
 }
 
 // Returns each block's natural shape.

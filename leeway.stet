@@ -29,7 +29,7 @@ pub type Leeway {
 }
 
 // Returns the leeway of a picture that has no share of the cropping yet.
-fn Leeway.of(picture: Picture) -> Leeway {
+pub fn Leeway.of(picture: Picture) -> Leeway {
   aspect = picture.aspect()
   kept = least_kept(picture.max_crop_percent)
   (width_step, height_step) = steps_of(picture)
@@ -63,7 +63,15 @@ fn Leeway.cropped_by(self, factor: F64) -> Shape {
   Shape { aspect: min(max(@target.aspect * factor, @narrowest.aspect), @widest.aspect) }
 }
 
-fn Leeway.joined(self, other: Leeway, direction: Direction) -> Leeway {
+// Returns the shape, or else the nearest that's short of the subtree's limits by this share. It can
+// always have its target.
+pub fn Leeway.short_of_limits(self, shape: Shape, margin: F64) -> Shape {
+  least = min(@narrowest.aspect * (1.0 + margin), @target.aspect)
+  most = max(@widest.aspect / (1.0 + margin), @target.aspect)
+  Shape { ..shape, aspect: min(max(shape.aspect, least), most) }
+}
+
+pub fn Leeway.joined(self, other: Leeway, direction: Direction) -> Leeway {
   (width_step, height_step) = match direction {
     :vertical => (1, common_step(@height_step, other.height_step))
     :horizontal => (common_step(@width_step, other.width_step), 1)
@@ -124,7 +132,7 @@ pub fn measure_leeway(
 }
 
 // Returns the whole tree's shape, once the picture in each cell is cropped by the factor.
-fn cropped_shape(tree: Tree, cells: [Leeway], factor: F64) -> Shape {
+pub fn cropped_shape(tree: Tree, cells: [Leeway], factor: F64) -> Shape {
   require cells.size == tree.cell_of.size
 
   var shapes = cells.map(cell => cell.cropped_by(factor))
@@ -185,7 +193,7 @@ fn Leeway.step(self, direction: Direction) -> Step {
 
 // Returns the fewest and the most whole pixels that the subtree can span within its crop limits, if
 // each of its own cuts may be off by `slack` pixels.
-fn Leeway.allowed_spans(self, space: Space, slack: F64) -> (F64, F64) {
+pub fn Leeway.allowed_spans(self, space: Space, slack: F64) -> (F64, F64) {
   (narrow, wide) = (@narrowest.span(space, slack), @widest.span(space, -slack))
   var (shortest, longest) = if space.direction is :vertical {
     (narrow, wide)
@@ -205,24 +213,42 @@ fn Leeway.allowed_spans(self, space: Space, slack: F64) -> (F64, F64) {
 }
 
 // Returns the fewest and the most pixels that the limits of both parts allow the first.
-fn allowed_cuts(first: Leeway, second: Leeway, space: Space, slack: F64) -> (F64, F64) {
+pub fn allowed_cuts(first: Leeway, second: Leeway, space: Space, slack: F64) -> (F64, F64) {
   (first_least, first_most) = first.allowed_spans(space, slack)
   (second_least, second_most) = second.allowed_spans(space, slack)
   (max(first_least, space.room - second_most), min(first_most, space.room - second_least))
 }
 
-// Returns how many pixels go to the first of two parts. That's the whole number nearest to its
-// share, of those that keep the crop limits and leave later cuts some slack, if there are any.
+// Returns how many pixels go to the first of two parts.
 pub fn place_cut(first: Leeway, second: Leeway, space: Space) -> F64 {
-  nearest = share_evenly(first.target, second.target, space).round()
+  share = share_evenly(first.target, second.target, space)
+  round_within_limits(
+    share,
+    first,
+    second,
+    space,
+    slack => allowed_cuts(first, second, space, slack),
+  )
+}
+
+// Returns the whole number nearest to the first part's share, of those that keep the crop limits
+// and leave later cuts some slack, if there are any. `allowed_with` gives their range for a slack.
+pub fn round_within_limits(
+  share: F64,
+  first: Leeway,
+  second: Leeway,
+  space: Space,
+  allowed_with: fn(F64) -> (F64, F64),
+) -> F64 {
+  nearest = share.round()
 
   // A part whose pictures were all at their limits would leave its own cuts no room to round.
-  (low, high) = allowed_cuts(first, second, space, slack: 1.0)
+  (low, high) = allowed_with(1.0)
   safest = if low <= high { min(max(nearest, low), high) } else { ((low + high) / 2.0).round() }
   (first_step, second_step) = (first.step(space.direction), second.step(space.direction))
   if low <= high and first_step == 1 and second_step == 1 { return safest }
 
-  (least, most) = allowed_cuts(first, second, space, slack: 0.0)
+  (least, most) = allowed_with(0.0)
   if least > most { return nearest }
 
   allowed = min(max(safest, least), most)
