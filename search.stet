@@ -29,7 +29,8 @@ pub fn Search.new(pictures: [Picture], frame: Frame, seed: Int, count: Count) ->
 
   grid = start.first_tree(pictures, frame)
   layout = lay_out(grid, pictures, frame) else never
-  walk = Walk(grid, layout.score, seed)
+  can_cross = frame.fold is not none and pictures.any(picture => picture.placing is :may_cross)
+  walk = Walk(grid, layout.score, seed, can_cross)
   capacity = count.saturating_add(spare_layouts)
   Search { pictures, frame, shortlist: Shortlist(capacity, layout), walk }
 }

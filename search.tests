@@ -2,6 +2,7 @@ import random
 import ./collage { arrange }
 import ./likeness { are_alike }
 import ./partition { Direction }
+import ./picture { Placing }
 import ./tree { Cut, Tree }
 
 const square = Picture { width: 1, height: 1 }
@@ -35,21 +36,28 @@ test "one picture has nothing to change" {
   expect search.shortlist.layouts.size == 1
 }
 
-// Tries every tree. The digits of `code` choose each cut's cell and direction, and the pictures'
-// order. This shares `lay_out` with the search, so tests/limits.tests checks where cuts land.
-fn best_score_of_all_trees(pictures: [Picture], frame: Frame) -> Int {
-  var tree_count = 1, best = Int.min_value()
-  for k in 1..pictures.size { tree_count *= 2 * k * (k + 1) }
+// The digits of `code` choose each cut's cell and direction, and the pictures' order.
+fn all_trees(count: Size) -> List<(List<Cut>, List<Size>)> {
+  var tree_count = 1
+  for k in 1..count { tree_count *= 2 * k * (k + 1) }
 
-  for code in 0..tree_count {
+  List.filled_by(tree_count, code => {
     var rest = code, cuts = List<Cut>(), order: List<Size> = [0]
-    for k in 1..pictures.size {
+    for k in 1..count {
       cuts.push(Cut { cell: rest / 2 % k, direction: Direction.all[rest % 2] })
       rest /= 2 * k
       order.insert(rest % (k + 1), k)
       rest /= k + 1
     }
 
+    (cuts, order)
+  })
+}
+
+// This shares `lay_out` with the search, so tests/limits.tests checks where cuts land.
+fn best_score_of_all_trees(pictures: [Picture], frame: Frame) -> Int {
+  var best = Int.min_value()
+  for (cuts, order) in all_trees(pictures.size) {
     if lay_out(Tree(cuts, order), pictures, frame) is some(layout) {
       best = max(best, layout.score)
     }
@@ -155,4 +163,39 @@ test "twelve photos get five layouts, from a search that never keeps more than t
 
   expect most_kept == 10
   expect arrange(six + six, page, 1, 20_000) is :acceptable(layouts) and layouts.size == 5
+}
+
+// The bits of `spines` put each vertical cut on the spine or not.
+fn best_score_of_all_spreads(pictures: [Picture], frame: Frame) -> Int {
+  var best = Int.min_value()
+  for (cuts, order) in all_trees(pictures.size) {
+    for spines in 0..1 << cuts.size {
+      placed = List.filled_by(cuts.size, k => {
+        Cut { ..cuts[k], on_spine: cuts[k].direction is :vertical and ((spines >> k) & 1) == 1 }
+      })
+
+      if lay_out(Tree(placed, order), pictures, frame) is some(layout) {
+        best = max(best, layout.score)
+      }
+    }
+  }
+
+  best
+}
+
+test "a search of a spread of four photos does as well as trying every tree" {
+  seed = each(0..20)
+  var pictures = photos(4, seed), rng = random.new(seed)
+  pictures[0].placing = :may_cross
+  pictures[1].placing = Placing.all[rng.below(4)]
+  pictures[2].placing = Placing.all[rng.below(4)]
+  frame = Frame {
+    width: 3000,
+    height: rng.between(1000, 2000),
+    gutter: 10,
+    fold: rng.between(1200, 1800),
+  }
+
+  found = searched(pictures, frame, 20_000, seed).shortlist.best_score()
+  expect found == best_score_of_all_spreads(pictures, frame)
 }

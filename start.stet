@@ -84,8 +84,9 @@ spec fn share_out(groups: [Group], cuts: [Cut], pictures: [Picture]) -> Bool {
     and every k, cut in cuts { cut.cell <= k }
 }
 
-// Returns a random tree in which areas roughly follow importance. It may not fit the frame.
-pub fn sketch(pictures: [Picture], frame: Frame, edit rng: Rng) -> Tree {
+// Returns a random tree in which areas roughly follow importance. It may not fit the frame. In a
+// spread, `is_crossing` asks for a picture across the fold, though that may miss it.
+pub fn sketch(pictures: [Picture], frame: Frame, edit rng: Rng, is_crossing: Bool = false) -> Tree {
   require not pictures.is_empty()
   claim result.cell_of.size == pictures.size
 
@@ -94,12 +95,9 @@ pub fn sketch(pictures: [Picture], frame: Frame, edit rng: Rng) -> Tree {
 
   var groups: List<Group> = [Group { members, aspect: F64(frame.width) / F64(frame.height) }]
   var cuts = List<Cut>()
-  if fold.pages_of(frame) is some(pages) and pictures.size >= 2 {
+  if fold.pages_of(frame) is some(pages) {
     share = pages.left_share() + 0.2 * (rng.float() - 0.5)
-    on_left = groups[0].sort_by_page(pictures, share)
-    right = groups[0].split_at(pictures, :vertical, on_left.clamp(1, pictures.size - 1))
-    groups.push(right)
-    cuts.push(between_pages)
+    sketch_outline(edit groups, edit cuts, pictures, share, is_crossing, edit rng)
   }
 
   for cell in 0..pictures.size {
@@ -119,6 +117,125 @@ pub fn sketch(pictures: [Picture], frame: Frame, edit rng: Rng) -> Tree {
   }
 
   Tree(cuts, groups.map(group => group.members[0]))
+}
+
+// Makes the cuts that decide what lies on the fold, which has `left_share` of the frame to its
+// left. Each picture that crosses gets a band, and any that are left over face each other.
+fn sketch_outline(
+  edit groups: List<Group>,
+  edit cuts: List<Cut>,
+  pictures: [Picture],
+  left_share: F64,
+  is_crossing: Bool,
+  edit rng: Rng,
+) {
+  proved require share_out(groups, cuts, pictures)
+  claim share_out(groups, cuts, pictures)
+
+  // This is the cell that the fold runs through.
+  var cell: Size = 0, share = left_share, wants_band = is_crossing
+  for _ in 0..pictures.size {
+    invariant share_out(groups, cuts, pictures) and cell < groups.size
+
+    if not wants_band { break }
+    if rng.chance(0.25) {
+      (cell, share) = cut_column(edit groups, edit cuts, pictures, cell, share, edit rng)
+    }
+
+    rng.shuffle(edit groups[cell].members)
+    at = groups[cell].members.find_where(i => pictures[i].placing is :may_cross) else break
+    groups[cell].members.swap(0, at)
+
+    height = groups[cell].first_height(pictures) * (0.7 + 0.6 * rng.float())
+    size = max(groups[cell].count_within(pictures, height), 1)
+    rest = divide(edit groups, edit cuts, pictures, Cut { cell, direction: :horizontal }, size)
+    cut_around_first(edit groups, edit cuts, pictures, cell, share)
+    cell = rest else return
+    wants_band = rng.chance(0.3)
+  }
+
+  on_left = groups[cell].sort_by_page(pictures, share)
+  size = max(min(on_left, groups[cell].members.size - 1), 1)
+  _ = divide(edit groups, edit cuts, pictures, Cut { ..between_pages, cell }, size)
+}
+
+// Cuts a column from one side of a cell that has `share` of its width left of the fold. Returns the
+// same two things for what remains.
+fn cut_column(
+  edit groups: List<Group>,
+  edit cuts: List<Cut>,
+  pictures: [Picture],
+  cell: Size,
+  share: F64,
+  edit rng: Rng,
+) -> (Size, F64) {
+  proved require share_out(groups, cuts, pictures) and cell < groups.size
+  claim share_out(groups, cuts, pictures) and result.0 < groups.size
+
+  on_left = groups[cell].sort_by_page(pictures, share)
+  size = groups[cell].count_within(pictures, rng.float())
+  whole = groups[cell].aspect
+  beyond = divide(edit groups, edit cuts, pictures, Cut { cell, direction: :vertical }, size)
+    else return (cell, share)
+
+  first = groups[cell].aspect / whole
+  if size <= on_left and first < share {
+    (beyond, (share - first) / (1.0 - first))
+  } else {
+    (cell, share / first)
+  }
+}
+
+// Puts the cell's first picture on the fold, and the others to its left and right.
+fn cut_around_first(
+  edit groups: List<Group>,
+  edit cuts: List<Cut>,
+  pictures: [Picture],
+  cell: Size,
+  share: F64,
+) {
+  proved require share_out(groups, cuts, pictures) and cell < groups.size
+  claim share_out(groups, cuts, pictures) and groups.size >= old groups.size
+
+  if groups[cell].members.size == 1 { return }
+
+  crosser = groups[cell].members.remove(0)
+  on_left = groups[cell].sort_by_page(pictures, share)
+  groups[cell].members.insert(on_left, crosser)
+
+  beside = Cut { cell, direction: :vertical }
+  _ = divide(edit groups, edit cuts, pictures, beside, on_left + 1)
+  _ = divide(edit groups, edit cuts, pictures, beside, on_left)
+}
+
+// Makes a cut that leaves the first `size` members in its cell, and returns the cell beyond it. It
+// does nothing if either would be empty.
+fn divide(
+  edit groups: List<Group>,
+  edit cuts: List<Cut>,
+  pictures: [Picture],
+  cut: Cut,
+  size: Size,
+) -> Size? {
+  proved require share_out(groups, cuts, pictures) and cut.cell < groups.size
+  claim share_out(groups, cuts, pictures) and groups.size >= old groups.size
+  claim if result is some(beyond) { beyond < groups.size }
+
+  if size == 0 or size >= groups[cut.cell].members.size { return none }
+
+  second = groups[cut.cell].split_at(pictures, cut.direction, size)
+  groups.push(second)
+  cuts.push(cut)
+  cuts.size
+}
+
+// Returns the share of the cell's height that its first picture would take, uncropped and with its
+// fair area.
+fn Group.first_height(self, pictures: [Picture]) -> F64 {
+  proved require @is_among(pictures)
+
+  first = pictures[@members[0]]
+  (F64(first.importance) / @importance(pictures) * @aspect / first.aspect()).sqrt()
 }
 
 // Returns the cut that brings the cell nearer to the typical shape of its pictures.

@@ -117,6 +117,17 @@ pub fn Tree.turn_cut(edit self, cut: Size) {
   @cuts[cut] = Cut { cell: @cuts[cut].cell, direction: @cuts[cut].direction.turned() }
 }
 
+// Puts a cut on the spine, or frees one that's there.
+pub fn Tree.toggle_spine(edit self, cut: Size) {
+  require cut < @cuts.size
+
+  @cuts[cut] = Cut {
+    cell: @cuts[cut].cell,
+    direction: :vertical,
+    on_spine: not @cuts[cut].on_spine,
+  }
+}
+
 // Has a cut divide another cell. The subtree beyond the cut goes with it.
 pub fn Tree.move_cut(edit self, cut: Size, cell: Size) {
   require cell <= cut < @cuts.size

@@ -13,6 +13,9 @@ import ./tree { Tree }
 // The numbers in this file were tuned on sets of 3 to 500 photos.
 const heat = 3_000_000.0
 
+// A sketch often misses the fold with the picture that should cross it, so it gets this many tries.
+const crossing_tries = 30
+
 pub type Walk {
   rng: Rng,
 
@@ -22,15 +25,21 @@ pub type Walk {
 
   step_in_round: Int = 0,
   round_steps: Int,
+
+  // True in a spread where some picture may cross. Then two rounds in three try to start with one
+  // across the fold, since small changes seldom lead there.
+  can_cross: Bool,
+  round_of_three: Int = 0,
+  tries_left: Int = 0,
 }
   claim 0 <= @step_in_round < @round_steps
 
-pub fn Walk.new(take tree: Tree, score: Int, seed: Int) -> Walk {
+pub fn Walk.new(take tree: Tree, score: Int, seed: Int, can_cross: Bool) -> Walk {
   claim result.tree == old tree
 
   count = tree.cell_of.size
   round_steps = count * min(5 * count, 100)
-  Walk { rng: random.new(seed), tree, score, round_steps }
+  Walk { rng: random.new(seed), tree, score, round_steps, can_cross }
 }
 
 // Returns the next tree to try.
@@ -38,16 +47,18 @@ pub fn Walk.propose(edit self, pictures: [Picture], frame: Frame) -> Tree {
   require pictures.size == @tree.cell_of.size
   claim result.cell_of.size == pictures.size and @tree == old @tree
 
-  if @step_in_round == 0 { return start.sketch(pictures, frame, edit @rng) }
+  if @step_in_round == 0 {
+    return start.sketch(pictures, frame, edit @rng, is_crossing: @tries_left > 0)
+  }
 
   var tree = copy @tree
-  change(edit tree, edit @rng)
+  change(edit tree, edit @rng, @can_cross)
 
   // With few pictures, every single change to an acceptable tree may break a crop limit. Several
   // changes at once can reach the next acceptable one.
   for _ in 0..2 * pictures.size {
     if not @rng.chance(min(0.7, 3.0 / F64(pictures.size))) { break }
-    change(edit tree, edit @rng)
+    change(edit tree, edit @rng, @can_cross)
   }
 
   tree
@@ -56,6 +67,11 @@ pub fn Walk.propose(edit self, pictures: [Picture], frame: Frame) -> Tree {
 // Takes the proposed tree and its score, which is none if it didn't fit the frame.
 pub fn Walk.advance(edit self, take tree: Tree, score: Int?) {
   claim @tree == old tree or @tree == old @tree
+
+  if score is none and @step_in_round == 0 and @tries_left > 0 {
+    @tries_left -= 1
+    return
+  }
 
   if score is some(new_score)
       and (@step_in_round == 0 or i128(@score) - i128(new_score) <= @draw_tolerance()) {
@@ -68,6 +84,8 @@ pub fn Walk.advance(edit self, take tree: Tree, score: Int?) {
     // Rounds grow, so that a large budget is spent on slower cooling and not just on restarts.
     @step_in_round = 0
     @round_steps = @round_steps.saturating_add(@round_steps.ceil_div(10))
+    @round_of_three = (@round_of_three + 1) % 3
+    @tries_left = if @can_cross and @round_of_three > 0 { crossing_tries } else { 0 }
   }
 }
 
@@ -79,16 +97,20 @@ fn Walk.draw_tolerance(edit self) -> Int {
 }
 
 // Makes one random change, if the tree has any cuts.
-fn change(edit tree: Tree, edit rng: Rng) {
+fn change(edit tree: Tree, edit rng: Rng, can_cross: Bool) {
   claim tree.cell_of.size == old tree.cell_of.size
 
   if tree.cuts.is_empty() { return }
 
   count = tree.cell_of.size
   cut = rng.below(tree.cuts.size)
+  if can_cross and rng.chance(0.05) {
+    tree.toggle_spine(cut)
+    return
+  }
 
-  // A cut that's on the spine stays there, and pictures change pages by swaps and by other cuts'
-  // moves.
+  // Otherwise a cut that's on the spine stays there, and pictures change pages by swaps and by
+  // other cuts' moves.
   match if tree.cuts[cut].on_spine { 0 } else { rng.below(10) } {
     0..=4 => {
       a = rng.below(count)

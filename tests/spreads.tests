@@ -67,6 +67,61 @@ test "a panorama that may not cross is overcropped on its page" {
   expect rects(closest) == [right_page, left_page] and closest.score == -183_333
 }
 
+test "a panorama that may cross runs over the fold, beside a square" {
+  best = best_layout([photo(2, 1, :may_cross, importance: 2), photo(1, 1, :left_page)])
+  expect rects(best) == [
+    Rect { x: 808, y: 0, width: 1600, height: 800 },
+    Rect { x: 0, y: 0, width: 800, height: 800 },
+  ]
+  expect best.score == 1_000_000
+}
+
+test "a photo doesn't cross by a sliver" {
+  pictures = [photo(16, 9, :may_cross), photo(5, 4)]
+  expect sizes(best_layout(pictures, Frame { ..spread, fold: none }))[0] == (1409, 800)
+
+  best = best_layout(pictures)
+  expect sizes(best) == [(1200, 800), (1200, 800)] and best.score == 787_962
+}
+
+test "four photos face each other beside a panorama that runs the whole width" {
+  others = [photo(3, 2), photo(3, 2), photo(16, 9), photo(4, 3)]
+  best = best_layout([photo(6, 1, :may_cross, importance: 4)] + others[..], seed: each(1..=5))
+  row = rects(best)[1..]
+  expect rects(best)[0].width == 2408 and best.score >= 950_000
+  expect row.all(rect => rect.y == row[0].y and rect.height == row[0].height)
+  expect row.count(rect => rect.x + rect.width <= 1200) == 2
+  expect row.count(rect => rect.x >= 1208) == 2
+}
+
+// Returns a picture that's perfect at that size.
+fn made_for(width: Int, height: Int, placing: Placing) -> Picture {
+  photo(width, height, placing, importance: width * height)
+}
+
+test "two pictures cross in one layout, and two more face each other" {
+  pictures = [
+    made_for(2408, 200, :may_cross),
+    made_for(1600, 300, :may_cross),
+    made_for(800, 300, :right_page),
+    made_for(1200, 284, :either_page),
+    made_for(1200, 284, :either_page),
+  ]
+
+  expect best_layout(pictures, seed: each(1..=5)).score == 1_000_000
+}
+
+test "a portrait stands beside a crossing picture and the two that face each other" {
+  pictures = [
+    made_for(500, 800, :left_page),
+    made_for(1900, 400, :may_cross),
+    made_for(692, 392, :either_page),
+    made_for(1200, 392, :either_page),
+  ]
+
+  expect best_layout(pictures, seed: each(1..=5)).score == 1_000_000
+}
+
 test "twelve photos are divided between the pages far better than by hand" {
   six = [photo(3, 2), photo(2, 3), photo(4, 3), photo(3, 4), photo(1, 1), photo(16, 9)]
   var pictures = six[..] + six
