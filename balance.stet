@@ -5,11 +5,12 @@
 // either side of it is least. A level measures that crop: at level 1.25, a tile may have from 0.8
 // to 1.25 times its picture's aspect ratio.
 
-import ./leeway { Leeway, allowed_cuts, cropped_shape, level_to_fill, round_within_limits }
-import ./outline { Block, Outline }
+import ./leeway { Leeway, allowed_cuts, level_to_fill, round_within_limits }
+import ./outline { Outline }
 import ./partition { Direction, Partition }
+import ./picture { Picture }
 import ./shape { Shape, Space }
-import ./tree { Cut }
+import ./tree { Cut, Tree }
 
 // The shapes that a block can take at some level.
 data Reach { narrowest: Shape, widest: Shape }
@@ -18,6 +19,13 @@ fn Reach.of(natural: Shape, level: F64) -> Reach {
   Reach {
     narrowest: Shape { ..natural, aspect: natural.aspect / level },
     widest: Shape { ..natural, aspect: natural.aspect * level },
+  }
+}
+
+fn Reach.joined(self, other: Reach, direction: Direction) -> Reach {
+  Reach {
+    narrowest: @narrowest.joined(other.narrowest, direction),
+    widest: @widest.joined(other.widest, direction),
   }
 }
 
@@ -160,7 +168,11 @@ fn Plan.slide(edit self, k: Size, reaches: [Reach]) -> F64 {
   require k < @cuts.size, reaches.size == @cells.size
 
   (space, left) = @space_of(k)
-  var low = left, high = left + space.room, best = @cells[k + 1].x, best_fill = @fill(k, reaches)
+  var best = @cells[k + 1].x, best_fill = @fill(k, reaches)
+
+  // The nearer the blocks are to filling the cell, the less far the cut can have to go.
+  far = (1.0 - best_fill).abs() * space.room
+  var low = max(best - far, left), high = min(best + far, left + space.room)
   for _ in 0..60 {
     if high - low < 1.0 { break }
 
@@ -177,24 +189,21 @@ fn Plan.slide(edit self, k: Size, reaches: [Reach]) -> F64 {
 }
 
 // Returns the span for cut k's first part that keeps the level lowest. `natural` has each block's
-// shape, and `reach_at` says what one can take at a level.
+// shape, and `reaches_at` says what they can take at a level.
 fn Plan.fairest_span(
   edit self,
   k: Size,
   natural: [Shape],
-  reach_at: fn(Size, F64) -> Reach,
+  reaches_at: fn(F64) -> List<Reach>,
 ) -> F64 {
   require k < @cuts.size, natural.size == @cells.size
 
   (space, left) = @space_of(k)
   if @cuts[k].on_spine { return @cells[k + 1].x - left }
 
-  var reaches = natural.map(shape => Reach.of(shape, 1.0))
+  uncropped = @fill_best(k, natural.map(shape => Reach.of(shape, 1.0)))
   half_pixel = 0.5 / max(space.room, space.across)
-  level = level_to_fill(@fill_best(k, reaches), half_pixel, 100, level => {
-    for block, edit reach in reaches { reach = reach_at(block, level) }
-    @fill_best(k, reaches)
-  })
+  level = level_to_fill(uncropped, half_pixel, 100, level => @fill_best(k, reaches_at(level)))
 
   if space.direction is :vertical { return @cells[k + 1].x - left }
 
@@ -204,7 +213,8 @@ fn Plan.fairest_span(
   (ours, theirs) = (first.give(), second.give())
   even = first.least + (space.room - first.least - second.least) * ours / (ours + theirs)
 
-  (upper, lower) = @measure(k, (block, at) => reach_at(block, level).heights(at))
+  reaches = reaches_at(level)
+  (upper, lower) = @measure(k, (block, at) => reaches[block].heights(at))
   (low, high) = allowed_heights(upper, lower, space.room)
   if low <= high { min(max(even, low), high) } else { (low + high) / 2.0 }
 }
@@ -246,7 +256,8 @@ pub fn balance_evenly(outline: Outline, natural: [Shape], rough: Partition) -> L
 
   var plan = Plan(outline, rough), spans = List<F64>()
   for k in 0..outline.branch.cuts.size {
-    span = plan.fairest_span(k, natural, (block, level) => Reach.of(natural[block], level)).round()
+    span =
+      plan.fairest_span(k, natural, level => natural.map(shape => Reach.of(shape, level))).round()
     plan.place(k, span)
     spans.push(span)
   }
@@ -254,38 +265,70 @@ pub fn balance_evenly(outline: Outline, natural: [Shape], rough: Partition) -> L
   spans
 }
 
-// The same, but each picture stops at its limit, and the others share the rest.
+// The same, but each picture stops at its limit, and the others share the rest. Returns none if the
+// limits plainly can't be kept, which spares a search most of its time.
 pub fn balance_within_limits(
+  tree: Tree,
+  pictures: [Picture],
   outline: Outline,
   natural: [Shape],
-  blocks: [Block],
   even: Partition,
-) -> List<F64> {
-  require even.cells.size == outline.block_of.size, natural.size == outline.branch.cuts.size + 1
-  require blocks.size == natural.size
-  claim result.size == outline.branch.cuts.size
+) -> List<F64>? {
+  require pictures.size == tree.cell_of.size, outline.block_of.size == pictures.size
+  require even.cells.size == pictures.size, natural.size == outline.branch.cuts.size + 1
+  claim if result is some(spans) { spans.size == outline.branch.cuts.size }
 
-  cells = blocks.map(block => block.pictures.map(picture => Leeway.of(picture)))
-  wholes = List.filled_by(blocks.size, i => joined_from(blocks[i].tree.cuts, cells[i], 0)[0])
+  var cells = List.filled(pictures.size, Leeway.of(pictures[0]))
+  for i, cell in tree.cell_of { cells[cell] = Leeway.of(pictures[i]) }
+
+  blocks = outline.join_blocks(tree, cells, (first, second, way) => first.joined(second, way))
+  if not joined_from(outline.branch.cuts, blocks, 0)[0].can_fill(even.frame) { return none }
+
   frames = outline.frames(even)
   var plan = Plan(outline, even), spans = List<F64>()
   for k, cut in outline.branch.cuts {
-    share = plan.fairest_span(k, natural, (block, level) => {
+    if plan.is_hopeless(k, blocks) { return none }
+
+    share = plan.fairest_span(k, natural, level => {
+      var reaches = outline.join_blocks(
+        tree,
+        cells.map(cell => Reach {
+          narrowest: cell.cropped_by(1.0 / level),
+          widest: cell.cropped_by(level),
+        }),
+        (first, second, way) => first.joined(second, way),
+      )
+
       // Blocks that were all at their limits would leave the cuts between them no room to round.
-      margin = if cut.direction is :vertical { 1.0 / F64(frames[block].height) } else { 0.0 }
-      (tree, whole) = (blocks[block].tree, wholes[block])
-      Reach {
-        narrowest: whole.short_of_limits(cropped_shape(tree, cells[block], 1.0 / level), margin),
-        widest: whole.short_of_limits(cropped_shape(tree, cells[block], level), margin),
+      if cut.direction is :vertical {
+        for i, edit reach in reaches {
+          margin = 1.0 / F64(frames[i].height)
+          reach.narrowest = blocks[i].short_of_limits(reach.narrowest, margin)
+          reach.widest = blocks[i].short_of_limits(reach.widest, margin)
+        }
       }
+
+      reaches
     })
 
-    span = if cut.on_spine { share } else { plan.round(k, share, wholes) }
+    span = if cut.on_spine { share } else { plan.round(k, share, blocks) }
     plan.place(k, span)
     spans.push(span)
   }
 
   spans
+}
+
+// True if no widths are left to choose, and no heights would keep the limits beneath cut k.
+fn Plan.is_hopeless(edit self, k: Size, blocks: [Leeway]) -> Bool {
+  require k < @cuts.size, blocks.size == @cells.size
+
+  if @cuts[k].on_spine or @cuts[k..].any(cut => cut.direction is :vertical and not cut.on_spine) {
+    return false
+  }
+
+  (first, second) = @measure(k, (block, at) => blocks[block].allowed_spans(at, slack: 0.0))
+  first.joined(second, :horizontal, @gutter).fill(@cells[@cuts[k].cell].height) < 1.0
 }
 
 // Returns the whole number of pixels nearest to `share` that keeps the limits of all the blocks

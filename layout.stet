@@ -7,7 +7,7 @@ import ./fold
 import ./leeway { can_shift_cropping, measure_leeway, place_cut }
 import ./outline { Outline, outline_of }
 import ./partition { Frame, Gutter, GutterWidth, Partition, Rect }
-import ./picture { Crop, Picture }
+import ./picture { Crop, Picture, Placing }
 import ./score { score_tiles }
 import ./shape { Extent, Shape, Space, share_evenly }
 import ./tree { Tree, between_pages, needed_span }
@@ -195,7 +195,7 @@ fn shift_cropping(
 fn cut_spread(tree: Tree, pictures: [Picture], frame: Frame) -> Partition? {
   require pictures.size == tree.cell_of.size
 
-  outline = try outline_of(tree)
+  outline = try outline_of(tree, placings_of(pictures))
   if outline.branch.cuts.is_empty() { return cut_frame(tree, pictures, frame) }
 
   measured = measure_parts(tree, aspects_of(pictures), frame.gutter)
@@ -205,8 +205,7 @@ fn cut_spread(tree: Tree, pictures: [Picture], frame: Frame) -> Partition? {
   natural = block_shapes(outline, measured)
   var strained = strained_blocks(tree, pictures, outline, natural, parts)
   if outline.branch.cuts.size > 1 and not strained.is_empty() {
-    blocks = List.filled_by(natural.size, block => outline.block(block, tree, pictures))
-    spans = balance_within_limits(outline, natural, blocks, parts)
+    spans = balance_within_limits(tree, pictures, outline, natural, parts) else return parts
     parts = try cut_along(tree, outline, spans, measured, frame)
     strained = strained_blocks(tree, pictures, outline, natural, parts)
   }
@@ -302,6 +301,8 @@ fn block_shapes(outline: Outline, measured: [(Extent, Extent)]) -> List<Shape> {
 }
 
 fn aspects_of(pictures: [Picture]) -> List<F64> { pictures.map(picture => picture.aspect()) }
+
+fn placings_of(pictures: [Picture]) -> List<Placing> { pictures.map(picture => picture.placing) }
 
 // This isn't given the pictures, so their limits can't move a cut.
 fn cut_evenly(tree: Tree, measured: [(Extent, Extent)], frame: Frame) -> Partition? {

@@ -59,7 +59,7 @@ fn common_step(a: Step, b: Step) -> Step {
 }
 
 // Multiplies one picture's aspect ratio by the factor, as far as its limit allows.
-fn Leeway.cropped_by(self, factor: F64) -> Shape {
+pub fn Leeway.cropped_by(self, factor: F64) -> Shape {
   Shape { aspect: min(max(@target.aspect * factor, @narrowest.aspect), @widest.aspect) }
 }
 
@@ -132,7 +132,7 @@ pub fn measure_leeway(
 }
 
 // Returns the whole tree's shape, once the picture in each cell is cropped by the factor.
-pub fn cropped_shape(tree: Tree, cells: [Leeway], factor: F64) -> Shape {
+fn cropped_shape(tree: Tree, cells: [Leeway], factor: F64) -> Shape {
   require cells.size == tree.cell_of.size
 
   var shapes = cells.map(cell => cell.cropped_by(factor))
@@ -185,6 +185,19 @@ pub fn level_to_fill(
   }
 
   level
+}
+
+// False if the subtree can't have the frame's shape within its limits, wherever its cuts go.
+pub fn Leeway.can_fill(self, frame: Frame) -> Bool {
+  space = Space {
+    direction: :vertical,
+    room: 0.0,
+    across: F64(frame.height),
+    gutter: F64(frame.gutter),
+  }
+
+  (least, most) = @allowed_spans(space, slack: 0.0)
+  least <= F64(frame.width) <= most
 }
 
 fn Leeway.step(self, direction: Direction) -> Step {

@@ -1,8 +1,8 @@
 // Takes a spread's tree apart. Its outline is the cuts on the spine and those that lead to them.
 // The outline divides the frame into blocks, and each block is cut as a frame of its own.
 
-import ./partition { Frame, Partition }
-import ./picture { Picture }
+import ./partition { Direction, Frame, Partition }
+import ./picture { Picture, Placing }
 import ./tree { Cut, Tree }
 
 // Some of a tree's cuts that make a tree of their own, with the cells numbered afresh.
@@ -26,24 +26,29 @@ fn Branch.add(edit self, cut: Cut, cell: Size, number: Size) -> Size {
 
 // What a subtree has in it.
 type Content =
-  // No cut on the spine.
-  | block
+  // No cut on the spine, and no picture that may cross.
+  | paged
+  // No cut on the spine, and some picture that may cross.
+  | band
   // Two blocks that meet on the spine.
   | facing
-  // Facing blocks, and above or below them a block that has to cross.
+  // Facing blocks, and a band above or below them.
   | mixed
 
-// The trees that this leaves out would tie one page's cuts to the other's with nothing crossing, or
-// have two cuts on the spine side by side.
+// The trees that this leaves out would tie one page's cuts to the other's with nothing crossing,
+// have two cuts on the spine side by side, or lay a block on the fold that can't cross it.
 table joined(cut: Kind, first: Content, second: Content) -> Content? {
-  :spine      | :block  | :block  => :facing
-  :spine      | _       | _       => none
-  _           | :block  | :block  => :block
-  :horizontal | :facing | :facing => none
-  :horizontal | _       | _       => :mixed
-  :vertical   | :block  | :mixed  => :mixed
-  :vertical   | :mixed  | :block  => :mixed
-  :vertical   | _       | _       => none
+  :spine      | :paged or :band | :paged or :band => :facing
+  :spine      | _               | _               => none
+  _           | :paged          | :paged          => :paged
+  _           | :paged or :band | :paged or :band => :band
+  :horizontal | :paged          | _               => none
+  :horizontal | _               | :paged          => none
+  :horizontal | :facing         | :facing         => none
+  :horizontal | _               | _               => :mixed
+  :vertical   | :paged or :band | :mixed          => :mixed
+  :vertical   | :mixed          | :paged or :band => :mixed
+  :vertical   | _               | _               => none
 }
 
 type Kind = spine | vertical | horizontal
@@ -63,11 +68,16 @@ pub type Outline {
   claim every k in @branch.numbers { k + 1 < @block_of.size }
 
 // Returns none if the tree's cuts on the spine can't all be there, or shouldn't be.
-pub fn outline_of(tree: Tree) -> Outline? {
+pub fn outline_of(tree: Tree, placings: [Placing]) -> Outline? {
+  require placings.size == tree.cell_of.size
   claim if result is some(outline) { outline.block_of.size == tree.cell_of.size }
 
+  var contents = List.filled(placings.size, Content.paged)
+  for i, cell in tree.cell_of {
+    if placings[i] is :may_cross { contents[cell] = :band }
+  }
+
   // Once a cut is joined, the cell beyond it is free to hold what the cut's subtree has.
-  var contents = List.filled(tree.cell_of.size, Content.block)
   for k, cut in reverse tree.cuts {
     content = try joined(kind_of(cut), contents[cut.cell], contents[k + 1])
     contents[cut.cell] = content
@@ -77,7 +87,11 @@ pub fn outline_of(tree: Tree) -> Outline? {
   var branch = Branch {}, block_of: List<Size> = List.filled(tree.cell_of.size, 0)
   for k, cut in tree.cuts {
     home = block_of[cut.cell]
-    block_of[k + 1] = if contents[k + 1] is :block { home } else { branch.add(cut, home, k) }
+    block_of[k + 1] = if contents[k + 1] is :paged | :band {
+      home
+    } else {
+      branch.add(cut, home, k)
+    }
   }
 
   Outline { branch, block_of }
@@ -92,6 +106,32 @@ pub fn Outline.position_of(self, k: Size) -> Size? {
   if block > 0 and @branch.numbers[block - 1] == k { block - 1 } else { none }
 }
 
+// Returns the tree's cell that's in a block's top left corner.
+fn Outline.first_cell(self, block: Size) -> Size {
+  require block <= @branch.cuts.size
+
+  if block == 0 { 0 } else { @branch.numbers[block - 1] + 1 }
+}
+
+// Takes something about each of the tree's cells, and joins those up to say it of each block.
+pub fn Outline.join_blocks<T: Plain>(
+  self,
+  tree: Tree,
+  take cells: List<T>,
+  join: pure fn(T, T, Direction) -> T,
+) -> List<T> {
+  require cells.size == tree.cell_of.size, @block_of.size == cells.size
+  claim result.size == @branch.cuts.size + 1
+
+  for k, cut in reverse tree.cuts {
+    if @block_of[cut.cell] == @block_of[k + 1] {
+      cells[cut.cell] = join(cells[cut.cell], cells[k + 1], cut.direction)
+    }
+  }
+
+  List.filled_by(@branch.cuts.size + 1, block => cells[@first_cell(block)])
+}
+
 // Returns a frame of each block's size, once the whole tree is cut.
 pub fn Outline.frames(self, parts: Partition) -> List<Frame> {
   require parts.cells.size == @block_of.size
@@ -100,9 +140,8 @@ pub fn Outline.frames(self, parts: Partition) -> List<Frame> {
   var frames =
     List.filled(@branch.cuts.size + 1, Frame { width: 1, height: 1, gutter: parts.frame.gutter })
   for cell, rect in parts.cells {
-    // A block's first cell is in its top left corner.
     block = @block_of[cell]
-    corner = parts.cells[if block == 0 { 0 } else { @branch.numbers[block - 1] + 1 }]
+    corner = parts.cells[@first_cell(block)]
     edit frame = frames[block]
     frame.width = max(frame.width, rect.x + rect.width - corner.x)
     frame.height = max(frame.height, rect.y + rect.height - corner.y)
@@ -123,7 +162,7 @@ pub fn Outline.block(self, block: Size, tree: Tree, pictures: [Picture]) -> Bloc
   var cells: List<(Size, Size)> = List.filled(pictures.size, (0, 0))
   for i, cell in tree.cell_of { cells[cell].1 = i }
 
-  first = if block == 0 { 0 } else { @branch.numbers[block - 1] + 1 }
+  first = @first_cell(block)
   var branch = Branch {}, inside: List<Picture> = [pictures[cells[first].1]]
   for k, cut in tree.cuts {
     if k < first or @block_of[k + 1] != block { continue }

@@ -26,10 +26,10 @@ pub type Walk {
   step_in_round: Int = 0,
   round_steps: Int,
 
-  // True in a spread where some picture may cross. Then two rounds in three try to start with one
+  // True in a spread where some picture may cross. Then every other round tries to start with one
   // across the fold, since small changes seldom lead there.
   can_cross: Bool,
-  round_of_three: Int = 0,
+  is_crossing_round: Bool = false,
   tries_left: Int = 0,
 }
   claim 0 <= @step_in_round < @round_steps
@@ -84,8 +84,8 @@ pub fn Walk.advance(edit self, take tree: Tree, score: Int?) {
     // Rounds grow, so that a large budget is spent on slower cooling and not just on restarts.
     @step_in_round = 0
     @round_steps = @round_steps.saturating_add(@round_steps.ceil_div(10))
-    @round_of_three = (@round_of_three + 1) % 3
-    @tries_left = if @can_cross and @round_of_three > 0 { crossing_tries } else { 0 }
+    @is_crossing_round = @can_cross and not @is_crossing_round
+    @tries_left = if @is_crossing_round { crossing_tries } else { 0 }
   }
 }
 
