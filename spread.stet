@@ -1,0 +1,140 @@
+// Cuts a frame that has a fold.
+
+part of layout
+
+// Returns none if the tree doesn't fit, or if a picture would lie where it may not.
+fn cut_spread(tree: Tree, pictures: [Picture], frame: Frame, at: Int) -> Partition? {
+  require pictures.size == tree.cell_of.size
+
+  placings = placings_of(pictures)
+  outline = try outline_of(tree, placings)
+  parts = try if outline.branch.cuts.is_empty() {
+    cut_frame(tree, pictures, frame)
+  } else {
+    cut_blocks(tree, pictures, outline, frame)
+  }
+
+  if keeps_out_of_fold(parts, tree, placings, at) { parts } else { none }
+}
+
+fn placings_of(pictures: [Picture]) -> List<Placing> { pictures.map(picture => picture.placing) }
+
+fn keeps_out_of_fold(parts: Partition, tree: Tree, placings: [Placing], at: Int) -> Bool {
+  require parts.cells.size == tree.cell_of.size, placings.size == tree.cell_of.size
+
+  for i, placing in placings {
+    if not fold.allows(parts.cells[tree.cell_of[i]], placing, parts.frame, at) { return false }
+  }
+
+  // Other cuts may fall on the spine by chance, but then the pages weren't cut as frames of their
+  // own. The search can reach the same tiles by a tree that's cut on the spine first.
+  tree.cuts.first() == between_pages
+    or parts.cells.any(rect => fold.lies_across(rect.x, rect.width, at))
+}
+
+// Crops the pictures as evenly as the cuts on the spine allow. If that would break a limit, the
+// outline moves to suit the limits, and then each block is cut as a frame of its own.
+fn cut_blocks(tree: Tree, pictures: [Picture], outline: Outline, frame: Frame) -> Partition? {
+  require pictures.size == tree.cell_of.size
+
+  measured = measure_parts(tree, aspects_of(pictures), frame.gutter)
+  var parts = try cut_blocks_evenly(tree, outline, measured, frame)
+  if keeps_limits(parts, tree, pictures) { return parts }
+
+  natural = block_shapes(outline, measured)
+  var strained = strained_blocks(tree, pictures, outline, natural, parts)
+  if outline.branch.cuts.size > 1 and not strained.is_empty() {
+    spans = balance_within_limits(tree, pictures, outline, natural, parts) else return parts
+    parts = try cut_along(tree, outline, spans, measured, frame)
+    strained = strained_blocks(tree, pictures, outline, natural, parts)
+  }
+
+  if strained.is_empty() { return parts }
+
+  spans = recut_blocks(tree, pictures, outline, strained, parts)
+  make_cuts(tree, measured, frame, (k, _) => spans[k])
+}
+
+// This isn't given the pictures, so their limits can't move a cut.
+fn cut_blocks_evenly(
+  tree: Tree,
+  outline: Outline,
+  measured: [(Extent, Extent)],
+  frame: Frame,
+) -> Partition? {
+  rough = try cut_evenly(tree, measured, frame)
+  if outline.branch.cuts.size <= 1 { return rough }
+
+  spans = balance_evenly(outline, block_shapes(outline, measured), rough)
+  cut_along(tree, outline, spans, measured, frame)
+}
+
+// Gives the outline's cuts these spans, and crops each block evenly.
+fn cut_along(
+  tree: Tree,
+  outline: Outline,
+  spans: [F64],
+  measured: [(Extent, Extent)],
+  frame: Frame,
+) -> Partition? {
+  make_cuts(tree, measured, frame, (k, space) => {
+    if outline.position_of(k) is some(at) { spans[at] } else { even_span(measured, k, space) }
+  })
+}
+
+// Returns the blocks in which a limit is broken, and where another picture might take over.
+fn strained_blocks(
+  tree: Tree,
+  pictures: [Picture],
+  outline: Outline,
+  natural: [Shape],
+  parts: Partition,
+) -> List<(Size, Frame)> {
+  var is_broken = List.filled(natural.size, false)
+  for i, cell in tree.cell_of {
+    rect = parts.cells[cell]
+    if not pictures[i].allows(pictures[i].crop_to(rect.width, rect.height)) {
+      is_broken[outline.block_of[cell]] = true
+    }
+  }
+
+  var strained = List<(Size, Frame)>()
+  for block, frame in outline.frames(parts) {
+    if is_broken[block] and can_shift_cropping(pictures, natural[block].factor_to_fill(frame)) {
+      strained.push((block, frame))
+    }
+  }
+
+  strained
+}
+
+// Returns the span of each cut, once these blocks are cut again as frames of their own.
+fn recut_blocks(
+  tree: Tree,
+  pictures: [Picture],
+  outline: Outline,
+  strained: [(Size, Frame)],
+  even: Partition,
+) -> List<F64> {
+  var spans = List.filled_by(tree.cuts.size, k => F64(even.first_span(k, tree.cuts[k].cell)))
+  for (number, frame) in strained {
+    block = outline.block(number, tree, pictures)
+    measured = measure_parts(block.tree, aspects_of(block.pictures), frame.gutter)
+    parts = shift_cropping(block.tree, block.pictures, measured, frame) else continue
+    for k, cut in block.tree.cuts { spans[block.numbers[k]] = F64(parts.first_span(k, cut.cell)) }
+  }
+
+  spans
+}
+
+// Returns each block's natural shape.
+fn block_shapes(outline: Outline, measured: [(Extent, Extent)]) -> List<Shape> {
+  var shapes = List.filled(outline.branch.cuts.size + 1, measured[0].0.natural)
+  for k, cut in outline.branch.cuts {
+    (first, second) = measured[measured.size - 1 - outline.branch.numbers[k]]
+    shapes[cut.cell] = first.natural
+    shapes[k + 1] = second.natural
+  }
+
+  shapes
+}
