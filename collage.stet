@@ -145,30 +145,63 @@ pub fn arrange(
 
   if pictures.is_empty() { fail :no_pictures }
   if pictures.size > start.capacity(frame) { fail :too_many_pictures(start.capacity(frame)) }
-  if frame.fold is not none and not fold.crosses_alone(pictures, frame) {
-    pages = fold.pages_of(frame) else fail :page_without_pixels
-    if not fold.division_by_placings(pictures).is_possible() { fail :empty_page }
-    if not fold.division_by_room(pictures, pages).is_possible() {
-      fail :no_room_on_pages(start.capacity(pages.left), start.capacity(pages.right))
-    }
-  }
+  if frame.fold is some(at) { check_fold(pictures, frame, at) }
 
   var search = Search(pictures, frame, seed, count)
   search.run(budget)
   outcome_of(search.shortlist.layouts, count)
 }
 
+// Fails unless a lone picture can cross the fold, or the pictures can be divided between the pages.
+fn check_fold(pictures: [Picture], frame: Frame, at: Int) fails Problem {
+  proved require frame.fold == at
+  claim succeeds == suits_the_fold(pictures, frame, at)
+  claim if not suits_the_fold(pictures, frame, at) {
+    if not leaves_two_pages(frame, at) {
+      fails :page_without_pixels
+    } else if any on_left: Int { can_divide_at(pictures, on_left) } {
+      fails :no_room_on_pages(left, right)
+        and left == most_on_left(frame, at)
+        and right == most_on_right(frame, at)
+    } else {
+      fails :empty_page
+    }
+  }
+
+  if fold.crosses_alone(pictures, frame) { return }
+
+  pages = fold.pages_of(frame) else fail :page_without_pixels
+  allowed = fold.division_by_placings(pictures)
+  if not allowed.is_possible() { fail :empty_page }
+  prove can_divide_at(pictures, allowed.fewest)
+
+  roomy = fold.division_by_room(pictures, pages)
+  prove most_pictures(pages.left) == most_on_left(frame, at)
+  prove most_pictures(pages.right) == most_on_right(frame, at)
+  if not roomy.is_possible() {
+    fail :no_room_on_pages(start.capacity(pages.left), start.capacity(pages.right))
+  }
+
+  prove has_room_at(pictures, frame, at, roomy.fewest)
+}
+
 // True of just the calls that get an answer.
 pub spec fn can_arrange(pictures: [Picture], frame: Frame) -> Bool {
-  if not (1 <= pictures.size <= most_pictures(frame)) { return false }
+  1 <= pictures.size <= most_pictures(frame)
+    and (frame.fold is not some(at) or suits_the_fold(pictures, frame, at))
+}
 
-  at = frame.fold else return true
+spec fn suits_the_fold(pictures: [Picture], frame: Frame, at: Int) -> Bool {
   is_lone_crosser(pictures, frame, at)
-    or (leaves_two_pages(frame, at) and any on_left: Int {
-      can_divide_at(pictures, on_left)
-        and on_left <= most_on_left(frame, at)
-        and pictures.size - on_left <= most_on_right(frame, at)
-    })
+    or (leaves_two_pages(frame, at)
+      and any on_left: Int { has_room_at(pictures, frame, at, on_left) })
+}
+
+// True if the pictures can be divided with that many on the left page, and both pages have room.
+pub spec fn has_room_at(pictures: [Picture], frame: Frame, at: Int, on_left: Int) -> Bool {
+  can_divide_at(pictures, on_left)
+    and on_left <= most_on_left(frame, at)
+    and pictures.size - on_left <= most_on_right(frame, at)
 }
 
 pub spec fn most_pictures(frame: Frame) -> Int { most_within(frame.width, frame) }

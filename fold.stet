@@ -45,11 +45,20 @@ pub spec fn can_divide_at(pictures: [Picture], on_left: Int) -> Bool {
     and on_right >= max(1, pictures.count(picture => picture.placing is :right_page))
 }
 
+// True if `is_left` gives each picture a page, and that's not against its placing.
+pub spec fn follows_placings(is_left: [Bool], pictures: [Picture]) -> Bool {
+  is_left.size == pictures.size and every i, picture in pictures {
+    picture.placing != if is_left[i] { :right_page } else { :left_page }
+  }
+}
+
 // Each page, as a frame of its own.
 pub data Pages { left: Frame, right: Frame }
 
 // Returns none if the frame has no fold, or its fold leaves a page without a pixel.
 pub fn pages_of(frame: Frame) -> Pages? {
+  claim (result is not none) == (frame.fold is some(at) and leaves_two_pages(frame, at))
+
   fold = try frame.fold
   if not (0 < fold < frame.width) { return none }
 
@@ -126,13 +135,24 @@ pub fn Division.is_possible(self) -> Bool { @fewest <= @most }
 // that name no page fill the left one first.
 pub fn divide(pictures: [Picture], on_left: Size) -> List<Bool> {
   proved require can_divide_at(pictures, on_left)
-  claim result.size == pictures.size and result.count_of(true) == on_left
-  claim every i, picture in pictures {
-    picture.placing != if result[i] { :right_page } else { :left_page }
-  }
+  claim follows_placings(result, pictures) and result.count_of(true) == on_left
 
   var spare = on_left - count_placed(pictures, :left_page), is_left = List<Bool>()
-  for picture in pictures {
+  for i, picture in pictures {
+    invariant is_left.size == i and every j in 0..i {
+      pictures[j].placing != if is_left[j] { :right_page } else { :left_page }
+    }
+
+    invariant is_left.count_of(true)
+        + spare
+        + pictures[i..].count(later => later.placing is :left_page)
+      == on_left
+    invariant 0 <= spare
+      and spare
+          + pictures[i..].count(later => later.placing is :left_page)
+          + pictures[i..].count(later => later.placing is :right_page)
+        <= pictures.size - i
+
     takes_spare = spare > 0 and picture.placing is :either_page | :may_cross
     if takes_spare { spare -= 1 }
     is_left.push(takes_spare or picture.placing is :left_page)

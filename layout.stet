@@ -1,6 +1,6 @@
 // Lays a tree of cuts out in a frame, in whole pixels.
 
-part spread, proofs/even
+part spread, proofs/course, proofs/even
 
 import ./balance { balance_evenly, balance_within_limits }
 import ./fold
@@ -10,7 +10,7 @@ import ./partition { Frame, Gutter, GutterWidth, Partition, Rect }
 import ./picture { Crop, Picture, Placing }
 import ./score { score_tiles }
 import ./shape { Extent, Shape, Space, share_evenly }
-import ./tree { Tree, between_pages, needed_span }
+import ./tree { Cut, Tree, between_pages, is_on_left, needed_span }
 
 // Where one picture goes, and the cropping that it needs there.
 pub data Tile { rect: Rect, crop: Crop }
@@ -50,12 +50,16 @@ pub spec fn Layout.is_sound(self, pictures: [Picture], frame: Frame) -> Bool {
 pub fn lay_out(tree: Tree, pictures: [Picture], frame: Frame) -> Layout? {
   require pictures.size == tree.cell_of.size
   claim if result is some(layout) { layout.is_sound(pictures, frame) }
-  claim if tree.fits(frame) { result is not none }
+  claim if tree.fits(frame) and tree.follows_placings(pictures, frame) { result is not none }
 
-  // If cropping evenly keeps the limits, that's how the tree is laid out.
-  claim if even_cuts(tree, aspects_of(pictures), frame) is some(even) {
+  // If cropping evenly keeps the limits, that's how the tree is laid out, if the fold lets it be.
+  claim if even_cuts(tree, aspects_of(pictures), placings_of(pictures), frame) is some(even) {
     if keeps_limits(even, tree, pictures) {
-      result is some(layout) and layout.tiles == tiles_of(even, tree, pictures)
+      if frame.fold is some(at) and not keeps_out_of_fold(even, tree, placings_of(pictures), at) {
+        result is none
+      } else {
+        result is some(layout) and layout.tiles == tiles_of(even, tree, pictures)
+      }
     }
   } else {
     result is none
@@ -131,15 +135,40 @@ fn measure_parts(tree: Tree, aspects: [F64], gutter: GutterWidth) -> List<(Exten
   parts
 }
 
+// True of what comes of making a tree's cuts, wherever they're put. A tree that fits is never
+// turned down, and its pages keep to their sides of the spine.
+spec fn is_cut_by(result: Partition?, tree: Tree, frame: Frame) -> Bool {
+  parts = result else return not tree.fits(frame)
+  parts.frame == frame
+    and parts.cells.size == tree.cell_of.size
+    and (not tree.fits(frame)
+      or if tree.cuts.is_empty() {
+        parts.cells == [whole_of(frame)]
+      } else {
+        keeps_to_pages(parts.cells, tree, frame)
+      })
+}
+
+spec fn whole_of(frame: Frame) -> Rect {
+  Rect { x: 0, y: 0, width: frame.width, height: frame.height }
+}
+
+spec fn keeps_to_pages(cells: [Rect], tree: Tree, frame: Frame) -> Bool {
+  at = frame.fold else return true
+  every i, rect in cells {
+    if is_on_left(tree.cuts, i) {
+      rect.x + rect.width <= fold.spine_start(frame, at)
+    } else {
+      rect.x >= fold.spine_end(frame, at)
+    }
+  }
+}
+
 // Crops all the pictures evenly, unless that would break a limit.
 fn cut_frame(tree: Tree, pictures: [Picture], frame: Frame) -> Partition? {
   require pictures.size == tree.cell_of.size
-  claim if result is some(parts) {
-    parts.frame == frame and parts.cells.size == tree.cell_of.size
-  }
-
-  claim if tree.fits(frame) { result is not none }
-  claim if even_cuts(tree, aspects_of(pictures), frame) is some(parts) {
+  claim is_cut_by(result, tree, frame)
+  claim if even_frame_cuts(tree, aspects_of(pictures), frame) is some(parts) {
     if keeps_limits(parts, tree, pictures) { result == parts }
   } else {
     result is none
@@ -160,6 +189,10 @@ fn shift_cropping(
   measured: [(Extent, Extent)],
   frame: Frame,
 ) -> Partition? {
+  require pictures.size == tree.cell_of.size
+  proved require measures_every_cut(measured, tree, frame.gutter)
+  claim result is none or is_cut_by(result, tree, frame)
+
   if tree.cuts.is_empty() { return none }
 
   (first, second) = measured[measured.size - 1]
@@ -177,6 +210,7 @@ fn aspects_of(pictures: [Picture]) -> List<F64> { pictures.map(picture => pictur
 // This isn't given the pictures, so their limits can't move a cut.
 fn cut_evenly(tree: Tree, measured: [(Extent, Extent)], frame: Frame) -> Partition? {
   proved require measures_every_cut(measured, tree, frame.gutter)
+  claim is_cut_by(result, tree, frame)
 
   make_cuts(tree, measured, frame, (k, space) => even_span(measured, k, space))
 }
@@ -208,22 +242,13 @@ fn make_cuts(
   place: pure fn(Int, Space) -> F64,
 ) -> Partition? {
   proved require measures_every_cut(measured, tree, frame.gutter)
-  claim if result is some(parts) {
-    parts.frame == frame and parts.cells.size == tree.cell_of.size
-  }
-
-  claim if tree.fits(frame) { result is not none }
+  claim is_cut_by(result, tree, frame)
 
   spine = fold.pages_of(frame)?.left.width
   var parts = Partition(frame, tree.cuts.size)
   for k, cut in tree.cuts {
     invariant parts.frame == frame and parts.cells.size == k + 1
-    invariant if tree.fits(frame) {
-      every i, rect in parts.cells {
-        needed_span(tree.cuts, k, i, :vertical, frame.gutter) <= rect.width
-          and needed_span(tree.cuts, k, i, :horizontal, frame.gutter) <= rect.height
-      }
-    }
+    invariant if tree.fits(frame) { is_on_course(parts, tree, k) }
 
     (first, second) = measured[measured.size - 1 - k]
 
@@ -235,13 +260,9 @@ fn make_cuts(
     room = cell.span(cut.direction) - frame.gutter
     least = first.min_span(cut.direction)
     most = room - second.min_span(cut.direction)
+    spec before = parts
+    proof a_cut_has_room(before, tree, k, first, second)
     if least > most { return none }
-
-    if cut.on_spine and spine is some(x) {
-      if not (least <= x - cell.x <= most) { return none }
-      parts.cut(cut.cell, cut.direction, x - cell.x)
-      continue
-    }
 
     across = cell.span(cut.direction.turned())
     space = Space {
@@ -251,7 +272,16 @@ fn make_cuts(
       gutter: F64(frame.gutter),
     }
 
-    parts.cut(cut.cell, cut.direction, place(k, space).to_int_clamped(least, most))
+    span = if cut.on_spine and spine is some(x) {
+      x - cell.x
+    } else {
+      place(k, space).to_int_clamped(least, most)
+    }
+
+    if not (least <= span <= most) { return none }
+
+    parts.cut(cut.cell, cut.direction, span)
+    proof a_cut_stays_on_course(before, parts, tree, k, first, second, span)
   }
 
   parts

@@ -67,10 +67,15 @@ pub type Outline {
   claim every block in @block_of { block <= @branch.cuts.size }
   claim every k in @branch.numbers { k + 1 < @block_of.size }
 
+pub spec fn Outline.is_of(self, tree: Tree) -> Bool {
+  @block_of.size == tree.cell_of.size and @branch.cuts.size <= tree.cuts.size
+}
+
 // Returns none if the tree's cuts on the spine can't all be there, or shouldn't be.
 pub fn outline_of(tree: Tree, placings: [Placing]) -> Outline? {
   require placings.size == tree.cell_of.size
-  claim if result is some(outline) { outline.block_of.size == tree.cell_of.size }
+  claim if result is some(outline) { outline.is_of(tree) }
+  claim if tree.cuts.is_empty() or tree.has_two_pages() { result is not none }
 
   var contents = List.filled(placings.size, Content.paged)
   for i, cell in tree.cell_of {
@@ -79,6 +84,11 @@ pub fn outline_of(tree: Tree, placings: [Placing]) -> Outline? {
 
   // Once a cut is joined, the cell beyond it is free to hold what the cut's subtree has.
   for k, cut in reverse tree.cuts {
+    invariant contents.size == placings.size
+    invariant if tree.has_two_pages() and k > 0 {
+      every held in contents { held is :paged | :band }
+    }
+
     content = try joined(kind_of(cut), contents[cut.cell], contents[k + 1])
     contents[cut.cell] = content
     contents[k + 1] = content
@@ -157,14 +167,25 @@ pub data Block { tree: Tree, pictures: List<Picture>, numbers: List<Size> }
 // Returns one block, with the numbers that its cuts have in the whole tree.
 pub fn Outline.block(self, block: Size, tree: Tree, pictures: [Picture]) -> Block {
   require pictures.size == tree.cell_of.size, @block_of.size == tree.cell_of.size
+  require block <= @branch.cuts.size
+  claim every k in result.numbers { k < tree.cuts.size }
 
   // The number that each cell has within the block, and the picture that's in it.
   var cells: List<(Size, Size)> = List.filled(pictures.size, (0, 0))
-  for i, cell in tree.cell_of { cells[cell].1 = i }
+  for i, cell in tree.cell_of {
+    invariant cells.size == pictures.size
+      and every (number, picture) in cells { number == 0 and picture < pictures.size }
+
+    cells[cell].1 = i
+  }
 
   first = @first_cell(block)
   var branch = Branch {}, inside: List<Picture> = [pictures[cells[first].1]]
   for k, cut in tree.cuts {
+    invariant cells.size == pictures.size and inside.size == branch.cuts.size + 1
+    invariant every (number, picture) in cells { number < inside.size and picture < pictures.size }
+    invariant every number in branch.numbers { number < k }
+
     if k < first or @block_of[k + 1] != block { continue }
     cells[k + 1].0 = branch.add(cut, cells[cut.cell].0, k)
     inside.push(pictures[cells[k + 1].1])

@@ -153,12 +153,42 @@ pub fn Partition.cut(edit self, cell: Size, direction: Direction, span: Int) {
   require cell < @cells.size
   require 1 <= span < @cells[cell].span(direction) - @frame.gutter
   claim @frame == old @frame and @cells.size == old @cells.size + 1
+  claim @follows(old self, cell, direction, span)
 
   whole = @cells[cell]
   beyond = span + @frame.gutter
   @cells[cell] = whole.strip(direction, 0, span)
   @gutters.push(Gutter { direction, rect: whole.strip(direction, span, @frame.gutter) })
   @cells.push(whole.strip(direction, beyond, whole.span(direction) - beyond))
+}
+
+// True if the cells are those of `before`, with one of them cut in two.
+pub spec fn Partition.follows(
+  self,
+  before: Partition,
+  cell: Int,
+  direction: Direction,
+  span: Int,
+) -> Bool {
+  size = before.cells.size
+  if not (@frame == before.frame and @cells.size == size + 1 and 0 <= cell < size) { return false }
+
+  (whole, first, second) = (before.cells[cell], @cells[cell], @cells[size])
+  beyond = span + @frame.gutter
+  (every i in 0..size { i == cell or @cells[i] == before.cells[i] })
+    and first.x == whole.x
+    and match direction {
+      :vertical => first.width == span
+        and second.x == whole.x + beyond
+        and second.width == whole.width - beyond
+        and first.height == whole.height
+        and second.height == whole.height
+      :horizontal => first.height == span
+        and second.x == whole.x
+        and second.height == whole.height - beyond
+        and first.width == whole.width
+        and second.width == whole.width
+    }
 }
 
 // Returns the span that cut number k left to the cell that it divided.

@@ -1,6 +1,10 @@
 // Rules that go beyond one call.
 
-import ./collage { Budget, Count, Frame, Layout, Outcome, Picture, Rect, arrange, most_pictures }
+import ./collage {
+  Budget, Count, Frame, Layout, Outcome, Picture, Rect, arrange, can_arrange, has_room_at,
+  most_on_left, most_on_right, most_pictures,
+}
+import ./fold { follows_placings, leaves_two_pages }
 import ./layout { even_tiles_stay, lay_out }
 import ./partition
 import ./score { respects_limits }
@@ -35,7 +39,7 @@ pub proof fn no_layout_is_left_out_without_a_reason(
   less: Budget,
   more: Budget,
 ) {
-  require more == less + 1, 1 <= pictures.size <= min(most_pictures(frame), Size.max_items())
+  require more == less + 1, can_arrange(pictures, frame), pictures.size <= Size.max_items()
   claim if arrange(pictures, frame, seed, less, count) returns short
       and arrange(pictures, frame, seed, more, count) returns long
       and short is :acceptable(before) {
@@ -74,7 +78,7 @@ pub proof fn no_layout_that_was_tried_beats_the_best(
   step: Budget,
   budget: Budget,
 ) {
-  require step < budget, 1 <= pictures.size <= min(most_pictures(frame), Size.max_items())
+  require step < budget, can_arrange(pictures, frame), pictures.size <= Size.max_items()
   claim if arrange(pictures, frame, seed, budget, count) returns outcome
       and after_steps(Search(pictures, frame, seed, count), step) is some(so_far)
       and so_far.next_layout() is some(tried) {
@@ -93,7 +97,7 @@ pub proof fn a_search_keeps_at_most_five_spares(
   count: Count,
   steps: Budget,
 ) {
-  require 1 <= pictures.size <= min(most_pictures(frame), Size.max_items())
+  require can_arrange(pictures, frame), pictures.size <= Size.max_items()
   claim if after_steps(Search(pictures, frame, seed, count), steps) is some(so_far) {
     so_far.shortlist.layouts.size <= count + 5
   } by {
@@ -150,5 +154,35 @@ spec fn only_raises_limits(before: [Picture], after: [Picture]) -> Bool {
   before.size == after.size and every i, picture in before {
     after[i].max_crop_percent >= picture.max_crop_percent
       and after[i] == Picture { ..picture, max_crop_percent: after[i].max_crop_percent }
+  }
+}
+
+// The claims on `arrange` count the pictures that name each page. This says it of the pictures
+// themselves: a spread isn't refused if `is_left` divides them as their placings allow, with at
+// least one on each page and no more than it has room for.
+pub proof fn a_spread_that_can_be_divided_is_answered(
+  pictures: [Picture],
+  frame: Frame,
+  at: Int,
+  is_left: [Bool],
+) {
+  require frame.fold == at, leaves_two_pages(frame, at), pictures.size <= most_pictures(frame)
+  require follows_placings(is_left, pictures)
+  require 1 <= is_left.count_of(true) <= most_on_left(frame, at)
+  require 1 <= is_left.count_of(false) <= most_on_right(frame, at)
+  claim can_arrange(pictures, frame)
+
+  each_page_has_those_that_name_it(is_left, pictures)
+  prove has_room_at(pictures, frame, at, is_left.count_of(true))
+}
+
+proof fn each_page_has_those_that_name_it(is_left: [Bool], pictures: [Picture]) {
+  require follows_placings(is_left, pictures)
+  claim is_left.count_of(true) >= pictures.count(picture => picture.placing is :left_page)
+  claim is_left.count_of(false) >= pictures.count(picture => picture.placing is :right_page)
+  claim is_left.count_of(true) + is_left.count_of(false) == pictures.size
+
+  if pictures.size > 0 {
+    each_page_has_those_that_name_it(is_left[1..], pictures[1..])
   }
 }

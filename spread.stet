@@ -5,6 +5,25 @@ part of layout
 // Returns none if the tree doesn't fit, or if a picture would lie where it may not.
 fn cut_spread(tree: Tree, pictures: [Picture], frame: Frame, at: Int) -> Partition? {
   require pictures.size == tree.cell_of.size
+  proved require frame.fold == at
+  claim if result is some(parts) {
+    parts.frame == frame and parts.cells.size == pictures.size and every i, picture in pictures {
+      fold.is_well_placed(parts.cells[tree.cell_of[i]], picture.placing, frame, at)
+    }
+  }
+
+  claim if tree.fits(frame) and tree.follows_placings(pictures, frame) { result is not none }
+  claim if even_cuts(tree, aspects_of(pictures), placings_of(pictures), frame) is some(even) {
+    if keeps_limits(even, tree, pictures) {
+      if keeps_out_of_fold(even, tree, placings_of(pictures), at) {
+        result == even
+      } else {
+        result is none
+      }
+    }
+  } else {
+    result is none
+  }
 
   placings = placings_of(pictures)
   outline = try outline_of(tree, placings)
@@ -14,6 +33,12 @@ fn cut_spread(tree: Tree, pictures: [Picture], frame: Frame, at: Int) -> Partiti
     cut_blocks(tree, pictures, outline, frame)
   }
 
+  prove if tree.fits(frame) and tree.follows_placings(pictures, frame) {
+    every i, placing in placings {
+      fold.is_well_placed(parts.cells[tree.cell_of[i]], placing, frame, at)
+    }
+  }
+
   if keeps_out_of_fold(parts, tree, placings, at) { parts } else { none }
 }
 
@@ -21,6 +46,12 @@ fn placings_of(pictures: [Picture]) -> List<Placing> { pictures.map(picture => p
 
 fn keeps_out_of_fold(parts: Partition, tree: Tree, placings: [Placing], at: Int) -> Bool {
   require parts.cells.size == tree.cell_of.size, placings.size == tree.cell_of.size
+  claim result
+    == ((every i, placing in placings {
+      fold.is_well_placed(parts.cells[tree.cell_of[i]], placing, parts.frame, at)
+    })
+      and (tree.cuts.first() == between_pages
+        or any rect in parts.cells { fold.has_its_fifths(rect.x, rect.width, at) }))
 
   for i, placing in placings {
     if not fold.allows(parts.cells[tree.cell_of[i]], placing, parts.frame, at) { return false }
@@ -36,6 +67,13 @@ fn keeps_out_of_fold(parts: Partition, tree: Tree, placings: [Placing], at: Int)
 // outline moves to suit the limits, and then each block is cut as a frame of its own.
 fn cut_blocks(tree: Tree, pictures: [Picture], outline: Outline, frame: Frame) -> Partition? {
   require pictures.size == tree.cell_of.size
+  proved require outline.is_of(tree) and outline.branch.cuts.size >= 1
+  claim is_cut_by(result, tree, frame)
+  claim if even_block_cuts(tree, aspects_of(pictures), outline, frame) is some(even) {
+    if keeps_limits(even, tree, pictures) { result == even }
+  } else {
+    result is none
+  }
 
   measured = measure_parts(tree, aspects_of(pictures), frame.gutter)
   var parts = try cut_blocks_evenly(tree, outline, measured, frame)
@@ -62,6 +100,10 @@ fn cut_blocks_evenly(
   measured: [(Extent, Extent)],
   frame: Frame,
 ) -> Partition? {
+  proved require measures_every_cut(measured, tree, frame.gutter)
+  proved require outline.is_of(tree) and outline.branch.cuts.size >= 1
+  claim is_cut_by(result, tree, frame)
+
   rough = try cut_evenly(tree, measured, frame)
   if outline.branch.cuts.size <= 1 { return rough }
 
@@ -77,6 +119,10 @@ fn cut_along(
   measured: [(Extent, Extent)],
   frame: Frame,
 ) -> Partition? {
+  proved require measures_every_cut(measured, tree, frame.gutter)
+  proved require outline.is_of(tree) and spans.size == outline.branch.cuts.size
+  claim is_cut_by(result, tree, frame)
+
   make_cuts(tree, measured, frame, (k, space) => {
     if outline.position_of(k) is some(at) { spans[at] } else { even_span(measured, k, space) }
   })
@@ -90,6 +136,10 @@ fn strained_blocks(
   natural: [Shape],
   parts: Partition,
 ) -> List<(Size, Frame)> {
+  require pictures.size == tree.cell_of.size, parts.cells.size == pictures.size
+  proved require outline.is_of(tree) and natural.size == outline.branch.cuts.size + 1
+  claim every (block, _) in result { block < natural.size }
+
   var is_broken = List.filled(natural.size, false)
   for i, cell in tree.cell_of {
     rect = parts.cells[cell]
@@ -116,6 +166,11 @@ fn recut_blocks(
   strained: [(Size, Frame)],
   even: Partition,
 ) -> List<F64> {
+  require pictures.size == tree.cell_of.size, even.cells.size == pictures.size
+  proved require outline.is_of(tree)
+  proved require every (block, _) in strained { block <= outline.branch.cuts.size }
+  claim result.size == tree.cuts.size
+
   var spans = List.filled_by(tree.cuts.size, k => F64(even.first_span(k, tree.cuts[k].cell)))
   for (number, frame) in strained {
     block = outline.block(number, tree, pictures)
@@ -129,6 +184,9 @@ fn recut_blocks(
 
 // Returns each block's natural shape.
 fn block_shapes(outline: Outline, measured: [(Extent, Extent)]) -> List<Shape> {
+  require outline.block_of.size == measured.size + 1, measured.size >= 1
+  claim result.size == outline.branch.cuts.size + 1
+
   var shapes = List.filled(outline.branch.cuts.size + 1, measured[0].0.natural)
   for k, cut in outline.branch.cuts {
     (first, second) = measured[measured.size - 1 - outline.branch.numbers[k]]

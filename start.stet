@@ -7,10 +7,12 @@ import ./collage
 import ./fold
 import ./partition { Direction, Frame, Length }
 import ./picture { Picture, Placing }
-import ./tree { Cut, Tree, between_pages, needed_span }
+import ./tree { Cut, Tree, between_pages, fits_within, needed_span }
 
 // Returns the most pictures that the frame has room for, at one pixel each.
 pub fn capacity(frame: Frame) -> Int {
+  claim result == collage.most_pictures(frame)
+
   most_along(frame.width, frame) * most_along(frame.height, frame)
 }
 
@@ -20,6 +22,7 @@ fn most_along(side: Length, frame: Frame) -> Length { (side + frame.gutter) / (1
 pub fn first_tree(pictures: [Picture], frame: Frame) -> Tree {
   proved require collage.can_arrange(pictures, frame)
   claim result.cell_of.size == pictures.size
+  claim result.fits(frame) and result.follows_placings(pictures, frame)
 
   if frame.fold is none or pictures.size == 1 { return grid(pictures, frame) }
 
@@ -30,6 +33,8 @@ pub fn first_tree(pictures: [Picture], frame: Frame) -> Tree {
 
   var left = List<Picture>(), right = List<Picture>()
   for i, picture in pictures {
+    invariant left.size == is_left[..i].count_of(true) and left.size + right.size == i
+
     if is_left[i] { left.push(picture) } else { right.push(picture) }
   }
 
@@ -39,7 +44,8 @@ pub fn first_tree(pictures: [Picture], frame: Frame) -> Tree {
 // Returns the pictures in as many rows as suit their typical shape. It always fits the frame.
 pub fn grid(pictures: [Picture], frame: Frame) -> Tree {
   require 1 <= pictures.size <= capacity(frame)
-  claim result.cell_of.size == pictures.size and result.fits(frame)
+  claim result.cell_of.size == pictures.size and fits_within(result.cuts, 0, 0, frame.width, frame)
+  claim every cut in result.cuts { not cut.on_spine }
 
   count = pictures.size
   fewest_rows = count.ceil_div(most_along(frame.width, frame))

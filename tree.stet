@@ -5,8 +5,11 @@
 // and the second part is cell k + 1. So a loop over the cuts goes down the tree, a loop in reverse
 // goes up it, and no tree is too deep for the stack.
 
-import ./fold { leaves_two_pages, spine_end, spine_start }
+part proofs/facing
+
+import ./fold { is_lone_crosser, leaves_two_pages, spine_end, spine_start }
 import ./partition { Direction, Frame }
+import ./picture { Picture }
 
 // A cut that's on the spine goes just there, and not where the pictures' shapes would put it.
 pub data Cut { cell: Size, direction: Direction, on_spine: Bool = false }
@@ -62,13 +65,33 @@ pub spec fn fits_within(cuts: [Cut], next: Int, cell: Int, width: Int, frame: Fr
 }
 
 pub spec fn Tree.has_two_pages(self) -> Bool {
-  @cuts.size >= 1 and every k, cut in @cuts { cut.on_spine == (k == 0) }
+  @cuts.first() == between_pages and every k, cut in @cuts { cut.on_spine == (k == 0) }
+}
+
+// True if the cell comes of the first part of the first cut.
+pub spec fn is_on_left(cuts: [Cut], cell: Int) -> Bool {
+  decreases max(cell, 0)
+
+  if cell <= 1 { return cell == 0 }
+
+  cut = cuts.get(cell - 1) else return false
+  cut.cell < cell and is_on_left(cuts, cut.cell)
+}
+
+// For a tree that fits a spread, this is true if each picture may be where the tree has it.
+pub spec fn Tree.follows_placings(self, pictures: [Picture], frame: Frame) -> Bool {
+  at = frame.fold else return true
+  if @cuts.is_empty() { return is_lone_crosser(pictures, frame, at) }
+
+  pictures.size == @cell_of.size and every i, picture in pictures {
+    picture.placing != if is_on_left(@cuts, @cell_of[i]) { :right_page } else { :left_page }
+  }
 }
 
 // Makes a tree from its cuts and the picture in each of its cells.
 pub fn Tree.new(take cuts: List<Cut>, picture_in: [Size]) -> Tree {
   require picture_in.size == cuts.size + 1
-  require every k, cut in cuts { cut.cell <= k }
+  proved require every k, cut in cuts { cut.cell <= k }
   claim result.cuts == old cuts and result.cell_of.size == picture_in.size
 
   cells: List<Size> = List.filled_by(picture_in.size, cell => cell)
@@ -81,6 +104,13 @@ pub fn Tree.facing(left: [Cut], right: [Cut], is_left: [Bool]) -> Tree {
   proved require is_left.count_of(true) == left.size + 1
   proved require every k, cut in left { cut.cell <= k and not cut.on_spine }
   proved require every k, cut in right { cut.cell <= k and not cut.on_spine }
+  claim result.has_two_pages() and result.cell_of.size == is_left.size
+  claim every i, cell in result.cell_of { is_on_left(result.cuts, cell) == is_left[i] }
+  claim every direction: Direction, gutter: Int {
+    needed_span(result.cuts, 1, 0, direction, gutter) == needed_span(left, 0, 0, direction, gutter)
+      and needed_span(result.cuts, 1, 1, direction, gutter)
+        == needed_span(right, 0, 0, direction, gutter)
+  }
 
   // The right page is cell 1. Its cuts come first, so that its cells are numbered on from there.
   var cuts: List<Cut> = [between_pages]
@@ -89,12 +119,38 @@ pub fn Tree.facing(left: [Cut], right: [Cut], is_left: [Bool]) -> Tree {
     cuts.push(Cut { ..cut, cell: left_cell(cut.cell, right.size) })
   }
 
+  prove is_facing(cuts, left, right)
+  proof pages_stay_apart(cuts, left, right)
+
   var cell_of = List<Size>(), on_left = 0
   for i, goes_left in is_left {
+    invariant cell_of.size == i and on_left == is_left[..i].count_of(true)
+    invariant every j, cell in cell_of {
+      cell < is_left.size and is_left[j] == (cell == 0 or cell > right.size + 1)
+    }
+
+    invariant every cell: Size {
+      cell_of.count_of(cell)
+        == if (cell == 0 and on_left > 0)
+            or 1 <= cell <= i - on_left
+            or right.size + 1 < cell <= right.size + on_left {
+              1
+            } else {
+              0
+            }
+    }
+
+    prove is_left[..i + 1].count_of(true) <= left.size + 1
+    prove i + 1 - is_left[..i + 1].count_of(true) <= right.size + 1
     cell_of.push(if goes_left { left_cell(on_left, right.size) } else { i - on_left + 1 })
     if goes_left { on_left += 1 }
   }
 
+  prove every cell: Size {
+    cell_of.count_of(cell) == if cell < cell_of.size { 1 } else { 0 }
+  }
+
+  proof has_each_cell_once(cell_of)
   Tree { cuts, cell_of }
 }
 

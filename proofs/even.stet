@@ -2,10 +2,29 @@
 
 part of layout
 
-spec fn even_cuts(tree: Tree, aspects: [F64], frame: Frame) -> Partition? {
+spec fn even_frame_cuts(tree: Tree, aspects: [F64], frame: Frame) -> Partition? {
   require aspects.size == tree.cell_of.size
 
   cut_evenly(tree, measure_parts(tree, aspects, frame.gutter), frame)
+}
+
+spec fn even_block_cuts(tree: Tree, aspects: [F64], outline: Outline, frame: Frame) -> Partition? {
+  require aspects.size == tree.cell_of.size, outline.is_of(tree), outline.branch.cuts.size >= 1
+
+  cut_blocks_evenly(tree, outline, measure_parts(tree, aspects, frame.gutter), frame)
+}
+
+spec fn even_cuts(tree: Tree, aspects: [F64], placings: [Placing], frame: Frame) -> Partition? {
+  require aspects.size == tree.cell_of.size, placings.size == aspects.size
+
+  if frame.fold is none { return even_frame_cuts(tree, aspects, frame) }
+
+  outline = try outline_of(tree, placings)
+  if outline.branch.cuts.is_empty() {
+    even_frame_cuts(tree, aspects, frame)
+  } else {
+    even_block_cuts(tree, aspects, outline, frame)
+  }
 }
 
 pub proof fn even_tiles_stay(tree: Tree, frame: Frame, free: [Picture], limited: [Picture]) {
@@ -17,8 +36,9 @@ pub proof fn even_tiles_stay(tree: Tree, frame: Frame, free: [Picture], limited:
 
   // The even cuts are the same for both, and limits of 100 always accept them.
   prove identical(aspects_of(free), aspects_of(limited))
+  prove identical(placings_of(free), placings_of(limited))
 
-  if even_cuts(tree, aspects_of(free), frame) is some(parts) {
+  if even_cuts(tree, aspects_of(free), placings_of(free), frame) is some(parts) {
     prove keeps_limits(parts, tree, free)
     prove tiles_of(parts, tree, free) == tiles_of(parts, tree, limited)
     prove if score.respects_limits(tiles_of(parts, tree, limited), limited) {
