@@ -7,7 +7,7 @@
 
 import ./leeway { Leeway, allowed_cuts, level_to_fill, round_within_limits }
 import ./outline { Outline }
-import ./partition { Direction, Partition }
+import ./partition { Direction, Frame, Partition }
 import ./picture { Picture }
 import ./shape { Shape, Space }
 import ./tree { Cut, Tree }
@@ -26,6 +26,13 @@ fn Reach.joined(self, other: Reach, direction: Direction) -> Reach {
   Reach {
     narrowest: @narrowest.joined(other.narrowest, direction),
     widest: @widest.joined(other.widest, direction),
+  }
+}
+
+fn Reach.short_of(self, limits: Leeway, margin: F64) -> Reach {
+  Reach {
+    narrowest: limits.short_of_limits(@narrowest, margin),
+    widest: limits.short_of_limits(@widest, margin),
   }
 }
 
@@ -68,6 +75,42 @@ fn Heights.fill(self, height: F64) -> F64 {
   1.0 / max(@strain, max(@least / height, height / @most))
 }
 
+// What the crop limits allow each of a tree's cells, and each of its blocks.
+type Limits {
+  tree: read Tree,
+  outline: read Outline,
+  cells: List<Leeway>,
+  blocks: List<Leeway>,
+  frames: List<Frame>,
+}
+  claim @outline.is_of(@tree) and @cells.size == @tree.cell_of.size
+  claim @frames.size == @blocks.size == @outline.branch.cuts.size + 1
+
+// Returns what each block can take at this level, for placing a cut in this direction.
+fn reaches_at(level: F64, natural: [Shape], limits: Limits?, direction: Direction) -> List<Reach> {
+  proved require if limits is some(given) { given.blocks.size == natural.size }
+  claim result.size == natural.size
+
+  given = limits else return natural.map(shape => Reach.of(shape, level))
+  cropped = given.cells.map(cell => Reach {
+    narrowest: cell.cropped_by(1.0 / level),
+    widest: cell.cropped_by(level),
+  })
+
+  reaches = given.outline.join_blocks(
+    given.tree,
+    cropped,
+    (first, second, way) => first.joined(second, way),
+  )
+  if direction is :horizontal { return reaches }
+
+  // Blocks that were all at their limits would leave the cuts between them no room to round.
+  List.filled_by(
+    natural.size,
+    i => reaches[i].short_of(given.blocks[i], 1.0 / F64(given.frames[i].height)),
+  )
+}
+
 // What a plan knows of one of the outline's cells, and of the cut that makes it.
 data Cell {
   // Where that cut's gutter begins, if it's vertical.
@@ -83,6 +126,7 @@ data Cell {
 // An outline whose cuts are placed one by one, from the first.
 type Plan { cuts: List<Cut>, cells: List<Cell>, width: F64, gutter: F64 }
   claim @cells.size == @cuts.size + 1 and every k, cut in @cuts { cut.cell <= k }
+  claim every method { @cuts == old @cuts }
 
 // Until its turn comes, each vertical cut is taken to be where it is in `rough`.
 fn Plan.new(outline: Outline, rough: Partition) -> Plan {
@@ -189,21 +233,22 @@ fn Plan.slide(edit self, k: Size, reaches: [Reach]) -> F64 {
 }
 
 // Returns the span for cut k's first part that keeps the level lowest. `natural` has each block's
-// shape, and `reaches_at` says what they can take at a level.
-fn Plan.fairest_span(
-  edit self,
-  k: Size,
-  natural: [Shape],
-  reaches_at: fn(F64) -> List<Reach>,
-) -> F64 {
+// shape.
+fn Plan.fairest_span(edit self, k: Size, natural: [Shape], limits: Limits?) -> F64 {
   require k < @cuts.size, natural.size == @cells.size
+  proved require if limits is some(given) { given.blocks.size == natural.size }
 
   (space, left) = @space_of(k)
   if @cuts[k].on_spine { return @cells[k + 1].x - left }
 
   uncropped = @fill_best(k, natural.map(shape => Reach.of(shape, 1.0)))
   half_pixel = 0.5 / max(space.room, space.across)
-  level = level_to_fill(uncropped, half_pixel, 100, level => @fill_best(k, reaches_at(level)))
+  level = level_to_fill(uncropped, half_pixel, 100, level => {
+    // An importer's proof needs this.
+    invariant @cuts == old @cuts and @cells.size == natural.size
+
+    @fill_best(k, reaches_at(level, natural, limits, space.direction))
+  })
 
   if space.direction is :vertical { return @cells[k + 1].x - left }
 
@@ -213,14 +258,14 @@ fn Plan.fairest_span(
   (ours, theirs) = (first.give(), second.give())
   even = first.least + (space.room - first.least - second.least) * ours / (ours + theirs)
 
-  reaches = reaches_at(level)
+  reaches = reaches_at(level, natural, limits, :horizontal)
   (upper, lower) = @measure(k, (block, at) => reaches[block].heights(at))
   (low, high) = allowed_heights(upper, lower, space.room)
   if low <= high { min(max(even, low), high) } else { (low + high) / 2.0 }
 }
 
 fn Plan.fill_best(edit self, k: Size, reaches: [Reach]) -> F64 {
-  require k < @cuts.size, reaches.size == @cells.size
+  proved require k < @cuts.size and reaches.size == @cells.size
 
   if @cuts[k].direction is :vertical { @slide(k, reaches) } else { @fill(k, reaches) }
 }
@@ -256,8 +301,7 @@ pub fn balance_evenly(outline: Outline, natural: [Shape], rough: Partition) -> L
 
   var plan = Plan(outline, rough), spans = List<F64>()
   for k in 0..outline.branch.cuts.size {
-    span =
-      plan.fairest_span(k, natural, level => natural.map(shape => Reach.of(shape, level))).round()
+    span = plan.fairest_span(k, natural, limits: none).round()
     plan.place(k, span)
     spans.push(span)
   }
@@ -265,8 +309,8 @@ pub fn balance_evenly(outline: Outline, natural: [Shape], rough: Partition) -> L
   spans
 }
 
-// The same, but each picture stops at its limit, and the others share the rest. Returns none if the
-// limits plainly can't be kept, which spares a search most of its time.
+// As `balance_evenly`, but each picture stops at its limit, and the others share the rest. Returns
+// none if the limits plainly can't be kept, which spares a search most of its time.
 pub fn balance_within_limits(
   tree: Tree,
   pictures: [Picture],
@@ -274,8 +318,8 @@ pub fn balance_within_limits(
   natural: [Shape],
   even: Partition,
 ) -> List<F64>? {
-  require pictures.size == tree.cell_of.size, outline.block_of.size == pictures.size
-  require even.cells.size == pictures.size, natural.size == outline.branch.cuts.size + 1
+  require pictures.size == tree.cell_of.size, even.cells.size == pictures.size
+  proved require outline.is_of(tree) and natural.size == outline.branch.cuts.size + 1
   claim if result is some(spans) { spans.size == outline.branch.cuts.size }
 
   var cells = List.filled(pictures.size, Leeway.of(pictures[0]))
@@ -284,33 +328,14 @@ pub fn balance_within_limits(
   blocks = outline.join_blocks(tree, cells, (first, second, way) => first.joined(second, way))
   if not joined_from(outline.branch.cuts, blocks, 0)[0].can_fill(even.frame) { return none }
 
-  frames = outline.frames(even)
+  limits: Limits? = Limits { tree, outline, cells, blocks, frames: outline.frames(even) }
   var plan = Plan(outline, even), spans = List<F64>()
   for k, cut in outline.branch.cuts {
+    invariant plan.cuts == outline.branch.cuts and spans.size == k
+
     if plan.is_hopeless(k, blocks) { return none }
 
-    share = plan.fairest_span(k, natural, level => {
-      var reaches = outline.join_blocks(
-        tree,
-        cells.map(cell => Reach {
-          narrowest: cell.cropped_by(1.0 / level),
-          widest: cell.cropped_by(level),
-        }),
-        (first, second, way) => first.joined(second, way),
-      )
-
-      // Blocks that were all at their limits would leave the cuts between them no room to round.
-      if cut.direction is :vertical {
-        for i, edit reach in reaches {
-          margin = 1.0 / F64(frames[i].height)
-          reach.narrowest = blocks[i].short_of_limits(reach.narrowest, margin)
-          reach.widest = blocks[i].short_of_limits(reach.widest, margin)
-        }
-      }
-
-      reaches
-    })
-
+    share = plan.fairest_span(k, natural, limits)
     span = if cut.on_spine { share } else { plan.round(k, share, blocks) }
     plan.place(k, span)
     spans.push(span)

@@ -154,6 +154,7 @@ spec fn whole_of(frame: Frame) -> Rect {
 }
 
 spec fn keeps_to_pages(cells: [Rect], tree: Tree, frame: Frame) -> Bool {
+  opaque
   at = frame.fold else return true
   every i, rect in cells {
     if is_on_left(tree.cuts, i) {
@@ -245,6 +246,10 @@ fn make_cuts(
   claim is_cut_by(result, tree, frame)
 
   spine = fold.pages_of(frame)?.left.width
+  prove if tree.fits(frame) and not tree.cuts.is_empty() and frame.fold is some(at) {
+    spine is some(x) and x == fold.spine_start(frame, at)
+  }
+
   var parts = Partition(frame, tree.cuts.size)
   for k, cut in tree.cuts {
     invariant parts.frame == frame and parts.cells.size == k + 1
@@ -284,5 +289,6 @@ fn make_cuts(
     proof a_cut_stays_on_course(before, parts, tree, k, first, second, span)
   }
 
+  proof a_course_ends_on_its_pages(parts, tree)
   parts
 }

@@ -170,6 +170,7 @@ pub spec fn Partition.follows(
   direction: Direction,
   span: Int,
 ) -> Bool {
+  opaque
   size = before.cells.size
   if not (@frame == before.frame and @cells.size == size + 1 and 0 <= cell < size) { return false }
 

@@ -33,12 +33,7 @@ fn cut_spread(tree: Tree, pictures: [Picture], frame: Frame, at: Int) -> Partiti
     cut_blocks(tree, pictures, outline, frame)
   }
 
-  prove if tree.fits(frame) and tree.follows_placings(pictures, frame) {
-    every i, placing in placings {
-      fold.is_well_placed(parts.cells[tree.cell_of[i]], placing, frame, at)
-    }
-  }
-
+  proof pages_keep_out_of_fold(parts, tree, pictures, at)
   if keeps_out_of_fold(parts, tree, placings, at) { parts } else { none }
 }
 

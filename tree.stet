@@ -51,6 +51,7 @@ pub spec fn needed_span(
 // True if the frame has room for the tree's gutters, and a pixel for each picture.
 // Of a spread, this only covers a lone picture, and two pages with nothing crossing.
 pub spec fn Tree.fits(self, frame: Frame) -> Bool {
+  opaque
   at = frame.fold else return fits_within(@cuts, 0, 0, frame.width, frame)
   @cuts.is_empty()
     or (@has_two_pages()

@@ -4,6 +4,7 @@ part of layout
 
 // True if the first k cuts have left each cell room for the rest, on its own page.
 spec fn is_on_course(parts: Partition, tree: Tree, k: Int) -> Bool {
+  opaque
   frame = parts.frame
   if k == 0 { return parts.cells == [whole_of(frame)] }
 
@@ -58,5 +59,25 @@ proof fn a_cut_stays_on_course(
         span == fold.spine_start(before.frame, at)
       }) {
     is_on_course(after, tree, k + 1)
+  }
+}
+
+proof fn a_course_ends_on_its_pages(parts: Partition, tree: Tree) {
+  require parts.cells.size == tree.cell_of.size
+  claim if not tree.fits(parts.frame) or is_on_course(parts, tree, tree.cuts.size) {
+    is_cut_by(parts, tree, parts.frame)
+  }
+}
+
+// So the grid that a search starts from is never turned down.
+proof fn pages_keep_out_of_fold(parts: Partition, tree: Tree, pictures: [Picture], at: Int) {
+  require is_cut_by(parts, tree, parts.frame), parts.frame.fold == at
+  claim if tree.fits(parts.frame) and tree.follows_placings(pictures, parts.frame) {
+    (every i, picture in pictures {
+      i < tree.cell_of.size
+        and fold.is_well_placed(parts.cells[tree.cell_of[i]], picture.placing, parts.frame, at)
+    })
+      and (tree.cuts.first() == between_pages
+        or fold.has_its_fifths(parts.cells[0].x, parts.cells[0].width, at))
   }
 }
