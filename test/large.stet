@@ -1,5 +1,5 @@
 // Runs large and awkward inputs through the built package, and prints how long each takes.
-import collage { Frame, Picture }
+import collage { Frame, Picture, Placing }
 import random
 
 fn photos(count: Size) -> List<Picture> {
@@ -10,6 +10,12 @@ fn photos(count: Size) -> List<Picture> {
     pictures.push(Picture { width, height, importance: rng.between(1, 4) })
   }
 
+  pictures
+}
+
+// Gives the pictures each placing in turn.
+fn placed(take pictures: List<Picture>) -> List<Picture> {
+  for i, edit picture in pictures { picture.placing = Placing.all[i % 4] }
   pictures
 }
 
@@ -42,6 +48,7 @@ fn main() -> u8 {
   var mixed = copy dots
   for i, edit picture in mixed { picture.max_crop_percent = 1 + i % 100 }
 
+  book = Frame { ..poster, fold: 14_000 }
   results = [
     passes("12 photos", photos(12), poster, 20_000, 900_000),
     passes("100 photos", photos(100), poster, 20_000, 900_000),
@@ -57,6 +64,29 @@ fn main() -> u8 {
       1_000_000,
     ),
     passes("steep importance", steep, poster, 20_000, 800_000),
+    passes("100 photos on a spread", placed(photos(100)), book, 20_000, 850_000),
+    passes("1,000 photos on a spread", placed(photos(1000)), book, 5000, 600_000),
+    passes(
+      "100,000 photos on the widest spread",
+      placed(photos(100_000)),
+      Frame { ..widest, fold: 1 << 30 },
+      100,
+      500_000,
+    ),
+    passes(
+      "100,000 squares with mixed limits on a spread",
+      mixed,
+      Frame { ..frieze, fold: 42_500_000 },
+      20,
+      750_000,
+    ),
+    passes(
+      "100,000 dots on two full pages",
+      placed(dots),
+      Frame { width: 199_999, height: 1, gutter: 1, fold: 99_999 },
+      20,
+      1_000_000,
+    ),
   ]
 
   if results.has(false) { 1 } else { 0 }
