@@ -278,12 +278,11 @@ fn make_cuts(
     }
 
     span = if cut.on_spine and spine is some(x) {
+      if not (least <= x - cell.x <= most) { return none }
       x - cell.x
     } else {
       place(k, space).to_int_clamped(least, most)
     }
-
-    if not (least <= span <= most) { return none }
 
     parts.cut(cut.cell, cut.direction, span)
     proof a_cut_stays_on_course(before, parts, tree, k, first, second, span)

@@ -17,9 +17,14 @@ pub type Search {
   pub readonly frame: Frame,
   pub readonly shortlist: Shortlist,
   walk: Walk,
+
+  // Where some picture may cross a fold, one walk looks for layouts in which it does and another
+  // for those in which none does. They take turns, so that even a small budget tries both.
+  waiting: Walk?,
 }
   claim every layout in @shortlist.layouts { layout.is_sound(@pictures, @frame) }
   claim @walk.tree.cell_of.size == @pictures.size
+  claim if @waiting is some(other) { other.tree.cell_of.size == @pictures.size }
 
 // Returns a search that has only the plain grid so far.
 pub fn Search.new(pictures: [Picture], frame: Frame, seed: Int, count: Count) -> Search {
@@ -30,9 +35,10 @@ pub fn Search.new(pictures: [Picture], frame: Frame, seed: Int, count: Count) ->
   grid = start.first_tree(pictures, frame)
   layout = lay_out(grid, pictures, frame) else never
   can_cross = frame.fold is not none and pictures.any(picture => picture.placing is :may_cross)
-  walk = Walk(grid, layout.score, seed, can_cross)
+  waiting = if can_cross { Walk(grid, layout.score, ~seed, is_crossing: true) } else { none }
+  walk = Walk(grid, layout.score, seed, is_crossing: false)
   capacity = count.saturating_add(spare_layouts)
-  Search { pictures, frame, shortlist: Shortlist(capacity, layout), walk }
+  Search { pictures, frame, shortlist: Shortlist(capacity, layout), walk, waiting }
 }
 
 // Returns the layout that the next step will try, or none if its tree doesn't fit. It's for claims
@@ -59,6 +65,7 @@ pub fn Search.step(edit self) {
   tree = @walk.propose(@pictures, @frame)
   laid_out = lay_out(tree, @pictures, @frame)
   @walk.advance(tree, laid_out?.score)
+  if edit @waiting is some(other) { swap(edit @walk, edit other) }
   if laid_out is some(layout) { @shortlist.offer(layout) }
 }
 

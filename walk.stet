@@ -26,20 +26,19 @@ pub type Walk {
   step_in_round: Int = 0,
   round_steps: Int,
 
-  // True in a spread where some picture may cross. Then every other round tries to start with one
-  // across the fold, since small changes seldom lead there.
-  can_cross: Bool,
-  is_crossing_round: Bool = false,
-  tries_left: Int = 0,
+  // True if each round should start with a picture across the fold. Small changes seldom lead
+  // there.
+  is_crossing: Bool,
+  missed_sketches: Int = 0,
 }
   claim 0 <= @step_in_round < @round_steps
 
-pub fn Walk.new(take tree: Tree, score: Int, seed: Int, can_cross: Bool) -> Walk {
+pub fn Walk.new(take tree: Tree, score: Int, seed: Int, is_crossing: Bool) -> Walk {
   claim result.tree == old tree
 
   count = tree.cell_of.size
   round_steps = count * min(5 * count, 100)
-  Walk { rng: random.new(seed), tree, score, round_steps, can_cross }
+  Walk { rng: random.new(seed), tree, score, round_steps, is_crossing }
 }
 
 // Returns the next tree to try.
@@ -48,28 +47,30 @@ pub fn Walk.propose(edit self, pictures: [Picture], frame: Frame) -> Tree {
   claim result.cell_of.size == pictures.size and @tree == old @tree
 
   if @step_in_round == 0 {
-    return start.sketch(pictures, frame, edit @rng, is_crossing: @tries_left > 0)
+    return start.sketch(pictures, frame, edit @rng, is_crossing: @wants_crossing())
   }
 
   var tree = copy @tree
-  change(edit tree, edit @rng, @can_cross)
+  change(edit tree, edit @rng, @is_crossing)
 
   // With few pictures, every single change to an acceptable tree may break a crop limit. Several
   // changes at once can reach the next acceptable one.
   for _ in 0..2 * pictures.size {
     if not @rng.chance(min(0.7, 3.0 / F64(pictures.size))) { break }
-    change(edit tree, edit @rng, @can_cross)
+    change(edit tree, edit @rng, @is_crossing)
   }
 
   tree
 }
 
+fn Walk.wants_crossing(self) -> Bool { @is_crossing and @missed_sketches < crossing_tries }
+
 // Takes the proposed tree and its score, which is none if it didn't fit the frame.
 pub fn Walk.advance(edit self, take tree: Tree, score: Int?) {
   claim @tree == old tree or @tree == old @tree
 
-  if score is none and @step_in_round == 0 and @tries_left > 0 {
-    @tries_left -= 1
+  if score is none and @step_in_round == 0 and @wants_crossing() {
+    @missed_sketches += 1
     return
   }
 
@@ -84,8 +85,7 @@ pub fn Walk.advance(edit self, take tree: Tree, score: Int?) {
     // Rounds grow, so that a large budget is spent on slower cooling and not just on restarts.
     @step_in_round = 0
     @round_steps = @round_steps.saturating_add(@round_steps.ceil_div(10))
-    @is_crossing_round = @can_cross and not @is_crossing_round
-    @tries_left = if @is_crossing_round { crossing_tries } else { 0 }
+    @missed_sketches = 0
   }
 }
 
@@ -97,14 +97,14 @@ fn Walk.draw_tolerance(edit self) -> Int {
 }
 
 // Makes one random change, if the tree has any cuts.
-fn change(edit tree: Tree, edit rng: Rng, can_cross: Bool) {
+fn change(edit tree: Tree, edit rng: Rng, is_crossing: Bool) {
   claim tree.cell_of.size == old tree.cell_of.size
 
   if tree.cuts.is_empty() { return }
 
   count = tree.cell_of.size
   cut = rng.below(tree.cuts.size)
-  if can_cross and rng.chance(0.05) {
+  if is_crossing and rng.chance(0.05) {
     tree.toggle_spine(cut)
     return
   }

@@ -131,3 +131,11 @@ test "twelve photos are divided between the pages far better than by hand" {
     and layouts.size == 5
     and layouts[0].score >= 870_000
 }
+
+test "a large panorama crosses among many photos, though the budget is small for them" {
+  six = [photo(3, 2), photo(2, 3), photo(4, 3), photo(3, 4), photo(1, 1), photo(16, 9)]
+  pictures = [photo(6, 1, :may_cross, importance: 30)] + List.filled_by(60, i => six[i % 6])
+  frame = Frame { width: 7200, height: 3600, gutter: 30, fold: 3600 }
+  expect arrange(pictures, frame, seed: each(1..=3), budget: 4000) is :acceptable(layouts)
+    and layouts[0].tiles[0].rect.width > 3600
+}
