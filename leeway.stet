@@ -71,7 +71,7 @@ pub fn Leeway.short_of_limits(self, shape: Shape, margin: F64) -> Shape {
   Shape { ..shape, aspect: min(max(shape.aspect, least), most) }
 }
 
-pub fn Leeway.joined(self, other: Leeway, direction: Direction) -> Leeway {
+pub inline fn Leeway.joined(self, other: Leeway, direction: Direction) -> Leeway {
   (width_step, height_step) = match direction {
     :vertical => (1, common_step(@height_step, other.height_step))
     :horizontal => (common_step(@width_step, other.width_step), 1)
