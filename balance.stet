@@ -105,10 +105,11 @@ fn reaches_at(level: F64, natural: [Shape], limits: Limits?, direction: Directio
   if direction is :horizontal { return reaches }
 
   // Blocks that were all at their limits would leave the cuts between them no room to round.
-  List.filled_by(
-    natural.size,
-    i => reaches[i].short_of(given.blocks[i], 1.0 / F64(given.frames[i].height)),
-  )
+  List.filled_by(natural.size, i => {
+    pixels = 1.0 + natural[i].gutters_across + natural[i].gutters_down
+    side = min(given.frames[i].width, given.frames[i].height)
+    reaches[i].short_of(given.blocks[i], pixels / F64(side))
+  })
 }
 
 // What a plan knows of one of the outline's cells, and of the cut that makes it.

@@ -277,3 +277,65 @@ test "where nothing crosses, each page is cut just as a frame of its own" (seed:
       Tile { ..tile, rect: Rect { ..tile.rect, x: tile.rect.x + beyond } }
     })
 }
+
+// Cuts a spread into one or two crossing pictures and two facing blocks, with some columns beside
+// them, and then cuts the blocks anywhere. Picture i belongs in cell i.
+fn cut_spread_by_hand(columns: Int, edit rng: Rng) -> (Tree, Partition) {
+  frame = Frame { width: 1_000_000, height: 600_000, gutter: 2 * rng.below(500), fold: 500_000 }
+  var by_hand = Partition(frame), cuts = List<Cut>(), cell: Size = 0, crossing = List<Size>()
+  for side in 0..columns {
+    cuts.push(Cut { cell, direction: :vertical })
+    left = rng.between(50_000, 200_000)
+    by_hand.cut(cell, :vertical, if side == 0 { left } else { by_hand.cells[cell].width - left })
+    cell = 1
+  }
+
+  for _ in 0..rng.between(1, 2) {
+    cuts.push(Cut { cell, direction: :horizontal })
+    by_hand.cut(cell, :horizontal, rng.between(50_000, 200_000))
+    crossing.push(cell)
+    cell = cuts.size
+  }
+
+  cuts.push(Cut { ..between_pages, cell })
+  by_hand.cut(cell, :vertical, 500_000 - frame.gutter / 2 - by_hand.cells[cell].x)
+  for _ in 0..rng.below(15) {
+    cut = Cut { cell: rng.below(by_hand.cells.size), direction: Direction.all[rng.below(2)] }
+    room = by_hand.cells[cut.cell].span(cut.direction) - frame.gutter
+    if crossing.has(cut.cell) or room < 40_000 { continue }
+    by_hand.cut(cut.cell, cut.direction, rng.between(20_000, room - 20_000))
+    cuts.push(cut)
+  }
+
+  (Tree(cuts, List.filled_by(cuts.size + 1, i => i)), by_hand)
+}
+
+// The seeds are fixed, since the cut beside a column is only found by closing in on it.
+test "a crossing tree keeps its limits if cuts made by hand do with a point to spare" {
+  columns = each(0, 1)
+  for seed in 0..200 {
+    var rng = random.new(seed)
+    (tree, by_hand) = cut_spread_by_hand(columns, edit rng)
+    pictures =
+      by_hand.cells.map(cell => Picture { ..picture_for(cell, edit rng), placing: :may_cross })
+    expect lay_out(tree, pictures, by_hand.frame) is some(layout) and layout.score >= 0
+  }
+}
+
+test "a crossing tree is cropped evenly if its cuts on the spine allow that" (
+  seed: Int,
+  is_too_wide: Bool,
+) {
+  var rng = random.new(seed)
+  (tree, by_hand) = cut_spread_by_hand(rng.below(3), edit rng)
+  lost = rng.below(40)
+  pictures = by_hand.cells.map(cell => {
+    Picture {
+      ..picture_losing(cell, lost, is_too_wide, limit_from(lost + 1, edit rng)),
+      placing: :may_cross,
+    }
+  })
+
+  layout = lay_out(tree, pictures, by_hand.frame) else panic("the tree fits")
+  expect layout.tiles.all(tile => (100.0 * tile.crop.lost()).is_near(F64(lost), 0.1))
+}
