@@ -6,6 +6,8 @@
 //       :acceptable(layouts) => draw(layouts[0])
 //       :overcropped(_) => ask_for_other_pictures()
 //     }
+//
+// A frame with a `fold` is a two-page spread, and each picture's `placing` says where it may go.
 
 pub module
 
