@@ -29,6 +29,8 @@ pub type Search {
 // Returns a search that has only the plain grid so far.
 pub fn Search.new(pictures: [Picture], frame: Frame, seed: Int, count: Count) -> Search {
   proved require collage.can_arrange(pictures, frame)
+  claim never panics
+  claim terminates
   claim result.pictures == pictures and result.frame == frame
   claim count <= result.shortlist.capacity <= count + 5
 
@@ -44,6 +46,9 @@ pub fn Search.new(pictures: [Picture], frame: Frame, seed: Int, count: Count) ->
 // Returns the layout that the next step will try, or none if its tree doesn't fit. It's for claims
 // and tests.
 pub fn Search.next_layout(self) -> Layout? {
+  claim never panics
+  claim terminates
+
   var walk = copy @walk
   lay_out(walk.propose(@pictures, @frame), @pictures, @frame)
 }
@@ -90,6 +95,9 @@ pub spec fn after_steps(search: Search, steps: Int) -> Search? {
 
 // A claim can't edit a search, so this steps a copy.
 fn stepped(search: Search) -> Search? {
+  claim never panics
+  claim terminates
+
   var next = copy search
   next.step()
   next
