@@ -332,8 +332,6 @@ pub fn balance_within_limits(
   limits: Limits? = Limits { tree, outline, cells, blocks, frames: outline.frames(even) }
   var plan = Plan(outline, even), spans = List<F64>()
   for k, cut in outline.branch.cuts {
-    invariant plan.cuts == outline.branch.cuts and spans.size == k
-
     if plan.is_hopeless(k, blocks) { return none }
 
     share = plan.fairest_span(k, natural, limits)

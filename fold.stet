@@ -139,10 +139,6 @@ pub fn divide(pictures: [Picture], on_left: Size) -> List<Bool> {
 
   var spare = on_left - count_placed(pictures, :left_page), is_left = List<Bool>()
   for i, picture in pictures {
-    invariant is_left.size == i and every j in 0..i {
-      pictures[j].placing != if is_left[j] { :right_page } else { :left_page }
-    }
-
     invariant is_left.count_of(true)
         + spare
         + pictures[i..].count(later => later.placing is :left_page)

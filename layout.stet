@@ -288,6 +288,7 @@ fn make_cuts(
     proof a_cut_stays_on_course(before, parts, tree, k, first, second, span)
   }
 
+  // Every cut has been made, so the course has brought each picture to its page.
   proof a_course_ends_on_its_pages(parts, tree)
   parts
 }

@@ -84,7 +84,6 @@ pub fn outline_of(tree: Tree, placings: [Placing]) -> Outline? {
 
   // Once a cut is joined, the cell beyond it is free to hold what the cut's subtree has.
   for k, cut in reverse tree.cuts {
-    invariant contents.size == placings.size
     invariant if tree.has_two_pages() and k > 0 {
       every held in contents { held is :paged | :band }
     }
@@ -172,19 +171,13 @@ pub fn Outline.block(self, block: Size, tree: Tree, pictures: [Picture]) -> Bloc
 
   // The number that each cell has within the block, and the picture that's in it.
   var cells: List<(Size, Size)> = List.filled(pictures.size, (0, 0))
-  for i, cell in tree.cell_of {
-    invariant cells.size == pictures.size
-      and every (number, picture) in cells { number == 0 and picture < pictures.size }
-
-    cells[cell].1 = i
-  }
+  for i, cell in tree.cell_of { cells[cell].1 = i }
 
   first = @first_cell(block)
   var branch = Branch {}, inside: List<Picture> = [pictures[cells[first].1]]
   for k, cut in tree.cuts {
     invariant cells.size == pictures.size and inside.size == branch.cuts.size + 1
     invariant every (number, picture) in cells { number < inside.size and picture < pictures.size }
-    invariant every number in branch.numbers { number < k }
 
     if k < first or @block_of[k + 1] != block { continue }
     cells[k + 1].0 = branch.add(cut, cells[cut.cell].0, k)

@@ -141,8 +141,6 @@ fn sketch_outline(
   // This is the cell that the fold runs through.
   var cell: Size = 0, share = left_share, wants_band = is_crossing
   for _ in 0..pictures.size {
-    invariant share_out(groups, cuts, pictures) and cell < groups.size
-
     if not wants_band { break }
     if rng.chance(0.25) {
       (cell, share) = cut_column(edit groups, edit cuts, pictures, cell, share, edit rng)

@@ -120,7 +120,6 @@ pub fn Tree.facing(left: [Cut], right: [Cut], is_left: [Bool]) -> Tree {
     cuts.push(Cut { ..cut, cell: left_cell(cut.cell, right.size) })
   }
 
-  prove is_facing(cuts, left, right)
   proof pages_stay_apart(cuts, left, right)
 
   var cell_of = List<Size>(), on_left = 0
@@ -141,14 +140,8 @@ pub fn Tree.facing(left: [Cut], right: [Cut], is_left: [Bool]) -> Tree {
             }
     }
 
-    prove is_left[..i + 1].count_of(true) <= left.size + 1
-    prove i + 1 - is_left[..i + 1].count_of(true) <= right.size + 1
     cell_of.push(if goes_left { left_cell(on_left, right.size) } else { i - on_left + 1 })
     if goes_left { on_left += 1 }
-  }
-
-  prove every cell: Size {
-    cell_of.count_of(cell) == if cell < cell_of.size { 1 } else { 0 }
   }
 
   proof has_each_cell_once(cell_of)

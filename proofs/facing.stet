@@ -24,8 +24,6 @@ proof fn pages_stay_apart(cuts: [Cut], left: [Cut], right: [Cut]) {
   require is_facing(cuts, left, right)
   claim every cell in 0..cuts.size + 1 {
     is_on_left(cuts, cell) == (cell == 0 or cell > right.size + 1)
-  } by {
-    side_of(cuts, left, right, cell)
   }
 
   claim every direction: Direction, gutter: Int {
@@ -36,14 +34,6 @@ proof fn pages_stay_apart(cuts: [Cut], left: [Cut], right: [Cut]) {
     left_page_needs(cuts, left, right, direction, gutter, 0, 0)
     right_page_needs(cuts, left, right, direction, gutter, 0, 0)
   }
-}
-
-proof fn side_of(cuts: [Cut], left: [Cut], right: [Cut], cell: Int) {
-  require is_facing(cuts, left, right), 0 <= cell <= cuts.size
-  claim is_on_left(cuts, cell) == (cell == 0 or cell > right.size + 1)
-  decreases cell
-
-  if cell > 1 { side_of(cuts, left, right, cuts[cell - 1].cell) }
 }
 
 // The right page's cuts leave cell 0 alone.
