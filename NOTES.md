@@ -34,6 +34,6 @@ None.
 - A spread's refusal gives the first reason that applies: a page has no pixel, a page would be empty, or the pages haven't room. Having no pictures, or too many for the whole frame, comes before those. A fold below 0 is past the frame's edge.
 - A cut may be put on the spine, but is never moved to make up a crossing picture's fifth.
 - Where nothing crosses, each page shares its cropping just as a frame of its own would. Where something does, cropping is shared as evenly as the cuts on the spine allow, and a limit never invites it. "As evenly" means that each cut between blocks goes where the worst crop is least, as README.md says.
-- If pictures face each other beside one that crosses, and the tree plainly can't keep its limits, it's cropped as if it had none. That only shows in an overcropped outcome.
+- If pictures face each other above or below one that crosses, and the tree plainly can't keep its limits, it's cropped as if it had no limits. That only shows in an overcropped outcome.
 - If a picture may cross, every other step of the budget looks for layouts in which one does. So allowing a crossing that doesn't help can lower the best score a little.
 - A spread takes no more than about twice as long as the same call without a fold.
