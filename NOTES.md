@@ -1,7 +1,7 @@
 # Notes
 
 ## Open questions about the spec
-None.
+- Should a swap be able to overrule a placing? The ticket on swaps doesn't mention placings, and rule 10 is about every layout of a spread. So a swap that would break rule 10 is refused. To allow it, search with `:either_page` or `:may_cross`, or give the swap those placings.
 
 ## Rules that must always hold
 1. My frame is filled exactly: every pixel belongs to one picture or one gutter, and nothing sticks out.
@@ -10,12 +10,15 @@ None.
 4. A layout that crops one of my pictures beyond its limit is never offered as acceptable.
 5. More budget never gives me a worse best score.
 6. The layouts that I'm offered differ from each other, and the best comes first. One that was found is only dropped while the search has one as good that's like it, or enough that are as good.
-7. I'm refused only if I give no pictures, or more than the frame has room for, or a spread that rule 11 refuses. Otherwise I get an answer, and never a panic.
+7. A search is refused only if I give no pictures, or more than the frame has room for, or a spread that rule 11 refuses. Otherwise I get an answer, and never a panic.
 8. A search never keeps more than five layouts beyond the number that I asked for.
 9. If a tree, cropped evenly, keeps each of my limits with a point to spare, then that's how it's laid out, and raising any of those limits leaves its tiles just as they are.
 10. In every layout of a spread, even an overcropped one, each picture is wholly on a page that I allowed it, or is one that may cross and has a fifth of its width on each side of the fold.
 11. A lone picture that may cross fills a spread, if it has its fifth on each side. Any other spread is answered just when its pictures can be divided between the pages as their placings allow, with none crossing, so that each page has at least one and no more than it has room for. The budget plays no part.
 12. The other rules hold of a spread too. Without a fold, placings change nothing.
+13. A swap leaves every gutter, and every other picture's tile and crop, just as it was.
+14. After a swap, swapping the same two again gives back the layout that I began with, score and all.
+15. In a layout that I was given, by a search or a swap, any two of my pictures can be swapped unless that would break rule 10. Rules 1 to 4 and 10 hold of what I get. A swap that can't be made is refused with its reason, and never panics.
 
 ## Other rules
 - A cut goes where the pictures' shapes put it. Importance decides which tree wins, and no picture is cropped just to give another more area. So two pictures of the same shape, alone in a frame, share it equally whatever their importance, unless one reaches its limit.
@@ -37,3 +40,7 @@ None.
 - If pictures face each other above or below one that crosses, and the tree plainly can't keep its limits, it's cropped as if it had no limits. That only shows in an overcropped outcome.
 - If a picture may cross, every other step of the budget looks for layouts in which one does. So allowing a crossing that doesn't help can lower the best score a little.
 - A spread takes no more than about twice as long as the same call without a fold.
+- The rules on where cuts go and how cropping is shared are for searches. A swap moves no cut, even if that would keep a limit.
+- The order of a swap's two positions doesn't matter, even to a refusal. If both are at fault, it names the lower.
+- A swap is refused if a tile isn't one that its picture could have in that frame, as when I give other pictures. Its old crop would stretch the picture, or hide a broken limit.
+- A swap's score is for the limits and importances that I give it, even if they aren't those of the search, and even with the same position twice.
