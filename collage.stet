@@ -8,6 +8,7 @@
 //     }
 //
 // A frame with a `fold` is a two-page spread, and each picture's `placing` says where it may go.
+// `swap_pictures` has two pictures change places in a layout that you already have.
 
 pub module
 
@@ -22,6 +23,7 @@ import ./score
 import ./search { Search, after_steps }
 import ./shortlist
 import ./start
+import ./swapping
 
 pub type Length = partition.Length
 pub type GutterWidth = partition.GutterWidth
@@ -41,6 +43,7 @@ pub type Window = picture.Window
 pub type Tile = layout.Tile
 pub type Layout = layout.Layout
 pub type Count = shortlist.Count
+pub type SwapProblem = swapping.SwapProblem
 
 // The number of trees to try. The time for each is about in proportion to the number of pictures,
 // and grows with the number of layouts that are kept.
@@ -152,6 +155,19 @@ pub fn arrange(
   var search = Search(pictures, frame, seed, count)
   search.run(budget)
   outcome_of(search.shortlist.layouts, count)
+}
+
+// Gives each of two pictures the other's rectangle, and works out their crops and the score afresh.
+// The pictures and the frame are those that the layout was made for, and positions count from 0.
+pub fn swap_pictures(
+  layout: Layout,
+  pictures: [Picture],
+  frame: Frame,
+  first: Int,
+  second: Int,
+) -> Outcome fails SwapProblem {
+  swapped = swapping.swapped(layout, pictures, frame, min(first, second), max(first, second))
+  if swapped.score >= 0 { :acceptable([swapped]) } else { :overcropped(swapped) }
 }
 
 // Fails unless a lone picture can cross the fold, or the pictures can be divided between the pages.

@@ -79,9 +79,14 @@ fn tiles_of(parts: Partition, tree: Tree, pictures: [Picture]) -> List<Tile> {
   require parts.cells.size == tree.cell_of.size, pictures.size == tree.cell_of.size
 
   rects = parts.cells_in(tree.cell_of)
-  List.filled_by(rects.size, i => {
-    Tile { rect: rects[i], crop: pictures[i].crop_to(rects[i].width, rects[i].height) }
-  })
+  List.filled_by(rects.size, i => tile_for(pictures[i], rects[i]))
+}
+
+// Crops the picture to fill the rectangle.
+pub fn tile_for(picture: Picture, rect: Rect) -> Tile {
+  require 1 <= rect.width <= 0x7fff_ffff, 1 <= rect.height <= 0x7fff_ffff
+
+  Tile { rect, crop: picture.crop_to(rect.width, rect.height) }
 }
 
 // True if the extent has the least spans of a cell that still awaits the cuts from number `next`

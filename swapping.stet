@@ -1,0 +1,57 @@
+// Has two pictures of a layout change places, without moving a cut.
+
+import ./layout { Layout, Tile, tile_for }
+import ./partition { Frame, Rect }
+import ./picture { Picture }
+import ./score { score_tiles }
+
+// A refusal gives the first of these that applies. If it could name several positions, it names
+// the lowest.
+pub type SwapProblem =
+  // The numbers of tiles and of pictures, which differ.
+  | wrong_tile_count(Int, Int)
+  | no_such_position(Int)
+  // The tile at this position wasn't made for its picture in this frame.
+  | mismatched_tile(Int)
+
+SwapProblem is Shown {
+  fn text(self) -> Text {
+    match self {
+      :wrong_tile_count(tiles, pictures) => "the layout has {tiles.with_noun("tile", "tiles")} for {pictures.with_noun("picture", "pictures")}"
+      :no_such_position(position) => "there's no picture at position {position}"
+      :mismatched_tile(position) => "tile {position} wasn't made for its picture in this frame"
+    }
+  }
+}
+
+// Returns the layout with each of two pictures in the other's rectangle, and a fresh score.
+pub fn swapped(layout: Layout, pictures: [Picture], frame: Frame, low: Int, high: Int) -> Layout
+    fails SwapProblem {
+  proved require low <= high
+
+  if layout.tiles.size != pictures.size { fail :wrong_tile_count(layout.tiles.size, pictures.size) }
+  if not (0 <= low < pictures.size) { fail :no_such_position(low) }
+  if high >= pictures.size { fail :no_such_position(high) }
+
+  // A caller can build any layout, and the score trusts the crops that are kept.
+  for i, tile in layout.tiles {
+    if not is_made_for(tile, pictures[i], frame) { fail :mismatched_tile(i) }
+  }
+
+  var tiles = copy layout.tiles
+  tiles[low] = tile_for(pictures[low], layout.tiles[high].rect)
+  tiles[high] = tile_for(pictures[high], layout.tiles[low].rect)
+  Layout { score: score_tiles(tiles, pictures), tiles, gutters: layout.gutters }
+}
+
+// True if the tile lies in the frame, and has the crop that the picture needs there.
+fn is_made_for(tile: Tile, picture: Picture, frame: Frame) -> Bool {
+  lies_in(tile.rect, frame) and tile == tile_for(picture, tile.rect)
+}
+
+fn lies_in(rect: Rect, frame: Frame) -> Bool {
+  1 <= rect.width
+    and 1 <= rect.height
+    and 0 <= rect.x <= frame.width - rect.width
+    and 0 <= rect.y <= frame.height - rect.height
+}
