@@ -1,5 +1,6 @@
 // Has two pictures of a layout change places, without moving a cut.
 
+import ./fold
 import ./layout { Layout, Tile, tile_for }
 import ./partition { Frame, Rect }
 import ./picture { Picture }
@@ -13,6 +14,8 @@ pub type SwapProblem =
   | no_such_position(Int)
   // The tile at this position wasn't made for its picture in this frame.
   | mismatched_tile(Int)
+  // The picture at this position would be on a page, or across the fold, against its placing.
+  | against_placing(Int)
 
 SwapProblem is Shown {
   fn text(self) -> Text {
@@ -20,6 +23,7 @@ SwapProblem is Shown {
       :wrong_tile_count(tiles, pictures) => "the layout has {tiles.with_noun("tile", "tiles")} for {pictures.with_noun("picture", "pictures")}"
       :no_such_position(position) => "there's no picture at position {position}"
       :mismatched_tile(position) => "tile {position} wasn't made for its picture in this frame"
+      :against_placing(position) => "picture {position} would lie where its placing doesn't allow"
     }
   }
 }
@@ -38,15 +42,28 @@ pub fn swapped(layout: Layout, pictures: [Picture], frame: Frame, low: Int, high
     if not is_made_for(tile, pictures[i], frame) { fail :mismatched_tile(i) }
   }
 
+  (for_low, for_high) = (layout.tiles[high].rect, layout.tiles[low].rect)
+  if not may_take(pictures[low], for_low, frame) { fail :against_placing(low) }
+  if not may_take(pictures[high], for_high, frame) { fail :against_placing(high) }
+
   var tiles = copy layout.tiles
-  tiles[low] = tile_for(pictures[low], layout.tiles[high].rect)
-  tiles[high] = tile_for(pictures[high], layout.tiles[low].rect)
+  tiles[low] = tile_for(pictures[low], for_low)
+  tiles[high] = tile_for(pictures[high], for_high)
   Layout { score: score_tiles(tiles, pictures), tiles, gutters: layout.gutters }
 }
 
-// True if the tile lies in the frame, and has the crop that the picture needs there.
+// True if the tile lies where the picture may, and has the crop that the picture needs there.
 fn is_made_for(tile: Tile, picture: Picture, frame: Frame) -> Bool {
-  lies_in(tile.rect, frame) and tile == tile_for(picture, tile.rect)
+  lies_in(tile.rect, frame)
+    and may_take(picture, tile.rect, frame)
+    and tile == tile_for(picture, tile.rect)
+}
+
+// True unless the frame has a fold, and the picture's placing keeps it out of that rectangle.
+fn may_take(picture: Picture, rect: Rect, frame: Frame) -> Bool {
+  proved require lies_in(rect, frame)
+
+  frame.fold is not some(at) or fold.allows(rect, picture.placing, frame, at)
 }
 
 fn lies_in(rect: Rect, frame: Frame) -> Bool {

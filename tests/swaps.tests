@@ -154,8 +154,57 @@ test "a tile that's empty or outside the frame is refused" {
   expect swap_pictures(edited, pair, wide, 0, each(0, 1)) fails :mismatched_tile(1)
 }
 
+fn placed(pictures: [Picture], placings: [collage.Placing]) -> List<Picture> {
+  List.filled_by(pictures.size, i => Picture { ..pictures[i], placing: placings[i] })
+}
+
+test "a picture isn't swapped off the page that it names" {
+  (placings, refused) = each(
+    ([collage.Placing.left_page, :either_page], 0),
+    ([collage.Placing.may_cross, :right_page], 1),
+    ([collage.Placing.right_page, :left_page], 0),
+  )
+
+  pictures = placed(pair, placings)
+  best = best_layout(pictures, spread)
+  expect swap_pictures(best, pictures, spread, 0, 1) fails :against_placing(refused)
+  expect swap_pictures(best, pictures, spread, 1, 0) fails :against_placing(refused)
+  expect acceptable(swap_pictures(best, pictures, spread, refused, refused)) == best
+}
+
+test "two pictures that name the same page can be swapped on it" {
+  shapes = [(3, 4), (2, 3), (3, 2)].map(((width, height)) => Picture { width, height })
+  pictures = placed(shapes, [:left_page, :left_page, :right_page])
+  best = best_layout(pictures, spread)
+  expect acceptable(swap_pictures(best, pictures, spread, 0, 1)).tiles[0].rect == best.tiles[1].rect
+}
+
+test "only a picture that may cross is swapped onto the fold" {
+  panorama = Picture { width: 2, height: 1, importance: 2, placing: :may_cross }
+  square = Picture { width: 1, height: 1, placing: each(collage.Placing.all) }
+  pictures = [panorama, square]
+  best = best_layout(pictures, spread)
+  expect sizes(best) == [(1600, 800), (800, 800)]
+  if square.placing is :may_cross {
+    expect sizes(overcropped(swap_pictures(best, pictures, spread, 0, 1))) == sizes(best).reversed()
+  } else {
+    expect swap_pictures(best, pictures, spread, 0, 1) fails :against_placing(1)
+  }
+}
+
+test "without a fold, placings don't stop a swap" {
+  pictures = placed(pair, [:left_page, :right_page])
+  expect overcropped(swap_pictures(best_layout(pictures, wide), pictures, wide, 0, 1)).score
+    == -98_463
+}
+
+test "a layout that was made without the fold is refused if a tile lies in it" {
+  expect swap_pictures(best_layout(pair, wide), pair, spread, 1, 1) fails :mismatched_tile(0)
+}
+
 test "a refusal says why" {
   expect "{SwapProblem.wrong_tile_count(5, 1)}" == "the layout has 5 tiles for 1 picture"
   expect "{SwapProblem.no_such_position(-1)}" == "there's no picture at position -1"
   expect "{SwapProblem.mismatched_tile(2)}" == "tile 2 wasn't made for its picture in this frame"
+  expect "{SwapProblem.against_placing(0)}" == "picture 0 would lie where its placing doesn't allow"
 }
