@@ -34,6 +34,25 @@ fn passes(
   outcome is :acceptable(_) and outcome.best_score() >= least_score
 }
 
+// Returns true if the fourth picture and the last change places, and change back.
+fn swaps_back(name: Str, pictures: [Picture], frame: Frame) -> Bool {
+  before = best_of(collage.arrange(pictures, frame, seed: 1, budget: 20))
+  last = pictures.size - 1
+  start = Clock.monotonic()
+  after = best_of(collage.swap_pictures(before, pictures, frame, 3, last))
+  elapsed = Clock.monotonic() - start
+  Console.print("{name}: score {before.score} to {after.score}, {elapsed.ms()} ms")
+  after.tiles[3].rect == before.tiles[last].rect
+    and best_of(collage.swap_pictures(after, pictures, frame, 3, last)) == before
+}
+
+fn best_of(outcome: collage.Outcome) -> collage.Layout {
+  match outcome {
+    :acceptable(layouts) => layouts[0]
+    :overcropped(closest) => closest
+  }
+}
+
 fn main() -> u8 {
   poster = Frame { width: 30_000, height: 20_000, gutter: 10 }
   widest = Frame { width: 0x7fff_ffff, height: 0x7fff_ffff, gutter: 1000 }
@@ -87,6 +106,11 @@ fn main() -> u8 {
       20,
       1_000_000,
     ),
+    swaps_back("a swap among 100,000 photos", photos(100_000), widest),
+    swaps_back("a swap among 100,000 photos on a spread", placed(photos(100_000)), Frame {
+      ..widest,
+      fold: 1 << 30,
+    }),
   ]
 
   if results.has(false) { 1 } else { 0 }

@@ -1,6 +1,6 @@
 // Checks the rules from a caller's side, by painting pixels and with none of the package's helpers.
 
-import collage { Frame, Layout, Outcome, Picture, Rect, arrange }
+import collage { Frame, Layout, Outcome, Picture, Rect, arrange, swap_pictures }
 import ./helpers { is_within_limit }
 
 type Side = Int where 1 <= it <= 40
@@ -166,18 +166,21 @@ test "numbers of any size give honest crops, and areas that add up" (
   }
 }
 
-fn expect_clear_of_the_fold(layout: Layout, pictures: [Picture], frame: Frame, fold: Int) {
+fn is_clear_of_the_fold(picture: Picture, rect: Rect, frame: Frame, fold: Int) -> Bool {
   spine = fold - frame.gutter / 2
+  (left, right) = (rect.x, rect.x + rect.width)
+  if right <= spine {
+    picture.placing is not :right_page
+  } else if left >= spine + frame.gutter {
+    picture.placing is not :left_page
+  } else {
+    picture.placing is :may_cross and 5 * min(fold - left, right - fold) >= rect.width
+  }
+}
+
+fn expect_clear_of_the_fold(layout: Layout, pictures: [Picture], frame: Frame, fold: Int) {
   for i, tile in layout.tiles {
-    (left, right) = (tile.rect.x, tile.rect.x + tile.rect.width)
-    if right <= spine {
-      expect pictures[i].placing is not :right_page
-    } else if left >= spine + frame.gutter {
-      expect pictures[i].placing is not :left_page
-    } else {
-      expect pictures[i].placing is :may_cross
-      expect 5 * min(fold - left, right - fold) >= tile.rect.width
-    }
+    expect is_clear_of_the_fold(pictures[i], tile.rect, frame, fold)
   }
 }
 
@@ -216,6 +219,79 @@ test "spreads of any size give honest crops, and keep their pictures out of the 
   outcome = arrange(pictures, frame, seed, budget) catch _ { return }
   expect_honest_crops(outcome, pictures)
   for layout in layouts_of(outcome) { expect_clear_of_the_fold(layout, pictures, frame, fold) }
+}
+
+// Checks one swap against README.md's words, and returns what it gave, or none if it was refused.
+fn checked_swap(before: Layout, pictures: [Picture], frame: Frame, a: Int, b: Int) -> Outcome? {
+  var rects = before.tiles.map(tile => tile.rect)
+  rects.swap(a, b)
+  if frame.fold is some(fold) {
+    for i, picture in pictures {
+      if is_clear_of_the_fold(picture, rects[i], frame, fold) { continue }
+      expect swap_pictures(before, pictures, frame, a, b) fails :against_placing(i)
+      return none
+    }
+  }
+
+  outcome = swap_pictures(before, pictures, frame, a, b)
+  [after] = layouts_of(outcome) else panic("a swap gives one layout")
+  expect after.tiles.map(tile => tile.rect) == rects and after.gutters == before.gutters
+  for i, tile in after.tiles {
+    expect tile == before.tiles[i] or (a != b and (i == a or i == b))
+  }
+
+  expect_honest_crops(outcome, pictures)
+  expect swap_pictures(before, pictures, frame, b, a) == outcome
+  expect layouts_of(swap_pictures(after, pictures, frame, a, b)) == [before]
+  outcome
+}
+
+test "a run of swaps keeps the rules, and each can be undone" (
+  smalls: List<SmallPicture>,
+  left: Side,
+  right: Side,
+  height: Side,
+  gutter: Small,
+  has_fold: Bool,
+  seed: Int,
+  budget: Steps,
+  swaps: [(u8, u8); 4],
+) {
+  pictures = pictures_of(smalls)
+  fold: Int? = if has_fold { left } else { none }
+  frame = Frame { width: left + right, height, gutter: gutter - 1, fold }
+  found = arrange(pictures, frame, seed, budget) catch _ { return }
+  for first in layouts_of(found) {
+    var layout = first
+    for (a, b) in swaps {
+      outcome = checked_swap(
+        layout,
+        pictures,
+        frame,
+        Int(a) % pictures.size,
+        Int(b) % pictures.size,
+      ) else continue
+      expect_honest_scores(outcome, pictures)
+      layout = layouts_of(outcome)[0]
+    }
+  }
+}
+
+test "numbers of any size can be swapped, and swapped back" (
+  pictures: List<Picture>,
+  any_frame: Frame,
+  has_fold: Bool,
+  seed: Int,
+  budget: Steps,
+  a: Size,
+  b: Size,
+) {
+  fold: Int? = if has_fold { any_frame.width / 2 } else { none }
+  frame = Frame { ..any_frame, gutter: any_frame.gutter % (1 + any_frame.width / 8), fold }
+  found = arrange(pictures, frame, seed, budget) catch _ { return }
+  for layout in layouts_of(found) {
+    _ = checked_swap(layout, pictures, frame, a % pictures.size, b % pictures.size)
+  }
 }
 
 const page = Frame { width: 1200, height: 800, gutter: 8 }
