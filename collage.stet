@@ -23,7 +23,7 @@ import ./score
 import ./search { Search, after_steps }
 import ./shortlist
 import ./start
-import ./swapping
+import ./swapping { is_swap_of, placings_allow }
 
 pub type Length = partition.Length
 pub type GutterWidth = partition.GutterWidth
@@ -166,8 +166,50 @@ pub fn swap_pictures(
   first: Int,
   second: Int,
 ) -> Outcome fails SwapProblem {
+  claim never panics
+  claim terminates
+  claim if layout.tiles.size != pictures.size {
+    fails :wrong_tile_count(tiles, given) and tiles == layout.tiles.size and given == pictures.size
+  } else if not (0 <= first < pictures.size and 0 <= second < pictures.size) {
+    fails :no_such_position(at) and (at == first or at == second) and not (0 <= at < pictures.size)
+  } else if layout.is_sound(pictures, frame) {
+    if placings_allow(layout, pictures, frame, first, second) {
+      succeeds
+    } else {
+      fails :against_placing(_)
+    }
+  }
+
+  claim if succeeds { is_swap_of(first_layout(result), layout, first, second) }
+  claim if succeeds and layout.is_sound(pictures, frame) {
+    first_layout(result).is_sound(pictures, frame)
+  }
+
+  // These hold even of a layout that the caller made up.
+  claim if succeeds {
+    match result {
+      :acceptable(layouts) =>
+        layouts.size == 1 and score.respects_limits(layouts[0].tiles, pictures)
+      :overcropped(only) => not score.respects_limits(only.tiles, pictures)
+    }
+  }
+
+  claim if succeeds {
+    tiles = first_layout(result).tiles
+    fold.respects_fold(tiles, pictures, frame) and every i, tile in tiles {
+      picture.fills_unstretched(pictures[i], tile.crop, tile.rect.width, tile.rect.height)
+    }
+  }
+
   swapped = swapping.swapped(layout, pictures, frame, min(first, second), max(first, second))
   if swapped.score >= 0 { :acceptable([swapped]) } else { :overcropped(swapped) }
+}
+
+pub spec fn first_layout(outcome: Outcome) -> Layout {
+  match outcome {
+    :acceptable(layouts) => layouts[0]
+    :overcropped(closest) => closest
+  }
 }
 
 // Fails unless a lone picture can cross the fold, or the pictures can be divided between the pages.

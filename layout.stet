@@ -26,7 +26,8 @@ pub data Layout {
 
 // True if the tiles and gutters cover the frame exactly, with one gutter between neighbors and an
 // unstretched picture in each tile, the pictures are kept out of any fold, and the score's sign
-// says whether the crop limits are kept.
+// says whether the crop limits are kept. The crops and the score follow from the rectangles alone,
+// so a swap that's undone comes to the same ones.
 pub spec fn Layout.is_sound(self, pictures: [Picture], frame: Frame) -> Bool {
   rects = @tiles.map(tile => tile.rect)
   @tiles.size == pictures.size
@@ -40,8 +41,10 @@ pub spec fn Layout.is_sound(self, pictures: [Picture], frame: Frame) -> Bool {
     and partition.run_within(frame, @gutters)
     and fold.respects_fold(@tiles, pictures, frame)
     and (@score >= 0) == score.respects_limits(@tiles, pictures)
+    and @score == score_tiles(@tiles, pictures)
     and every i, tile in @tiles {
       picture.fills_unstretched(pictures[i], tile.crop, tile.rect.width, tile.rect.height)
+        and tile == tile_for(pictures[i], tile.rect)
     }
 }
 

@@ -1,8 +1,8 @@
 // Rules that go beyond one call.
 
 import ./collage {
-  Budget, Count, Frame, Layout, Outcome, Picture, Rect, arrange, can_arrange, has_room_at,
-  most_on_left, most_on_right, most_pictures,
+  Budget, Count, Frame, Layout, Outcome, Picture, Rect, arrange, can_arrange, first_layout,
+  has_room_at, most_on_left, most_on_right, most_pictures, swap_pictures,
 }
 import ./fold { follows_placings, leaves_two_pages }
 import ./layout { even_tiles_stay, lay_out }
@@ -184,5 +184,43 @@ proof fn each_page_has_those_that_name_it(is_left: [Bool], pictures: [Picture]) 
 
   if pictures.size > 0 {
     each_page_has_those_that_name_it(is_left[1..], pictures[1..])
+  }
+}
+
+// `arrange` and `swap_pictures` both claim that the layouts they give are sound.
+pub proof fn swapping_again_gives_the_layout_back(
+  layout: Layout,
+  pictures: [Picture],
+  frame: Frame,
+  a: Int,
+  b: Int,
+) {
+  require layout.is_sound(pictures, frame)
+  claim if swap_pictures(layout, pictures, frame, a, b) returns once {
+    swap_pictures(first_layout(once), pictures, frame, a, b) returns twice
+      and first_layout(twice) == layout
+  }
+}
+
+pub proof fn the_same_position_twice_changes_nothing(
+  layout: Layout,
+  pictures: [Picture],
+  frame: Frame,
+  a: Int,
+) {
+  require layout.is_sound(pictures, frame), 0 <= a < pictures.size
+  claim swap_pictures(layout, pictures, frame, a, a) returns outcome
+    and first_layout(outcome) == layout
+}
+
+pub proof fn the_order_of_the_positions_does_not_matter(
+  layout: Layout,
+  pictures: [Picture],
+  frame: Frame,
+  a: Int,
+  b: Int,
+) {
+  claim if swap_pictures(layout, pictures, frame, a, b) returns one {
+    swap_pictures(layout, pictures, frame, b, a) returns other and one == other
   }
 }

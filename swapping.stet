@@ -28,10 +28,41 @@ SwapProblem is Shown {
   }
 }
 
+// True if the two pictures have each other's rectangles, and all that's not theirs is as it was.
+pub spec fn is_swap_of(after: Layout, before: Layout, a: Int, b: Int) -> Bool {
+  after.gutters == before.gutters
+    and after.tiles.size == before.tiles.size
+    and every i, tile in after.tiles {
+      if i == a {
+        0 <= b < before.tiles.size and tile.rect == before.tiles[b].rect
+      } else if i == b {
+        0 <= a < before.tiles.size and tile.rect == before.tiles[a].rect
+      } else {
+        tile == before.tiles[i]
+      }
+    }
+}
+
+// True if the frame's fold, if it has one, lets each of the two have the other's rectangle.
+pub spec fn placings_allow(
+  layout: Layout,
+  pictures: [Picture],
+  frame: Frame,
+  a: Int,
+  b: Int,
+) -> Bool {
+  require layout.tiles.size == pictures.size, 0 <= a < pictures.size, 0 <= b < pictures.size
+
+  at = frame.fold else return true
+  fold.is_well_placed(layout.tiles[b].rect, pictures[a].placing, frame, at)
+    and fold.is_well_placed(layout.tiles[a].rect, pictures[b].placing, frame, at)
+}
+
 // Returns the layout with each of two pictures in the other's rectangle, and a fresh score.
 pub fn swapped(layout: Layout, pictures: [Picture], frame: Frame, low: Int, high: Int) -> Layout
     fails SwapProblem {
   proved require low <= high
+  claim if succeeds and layout.is_sound(pictures, frame) { result.is_sound(pictures, frame) }
 
   if layout.tiles.size != pictures.size { fail :wrong_tile_count(layout.tiles.size, pictures.size) }
   if not (0 <= low < pictures.size) { fail :no_such_position(low) }
@@ -49,6 +80,9 @@ pub fn swapped(layout: Layout, pictures: [Picture], frame: Frame, low: Int, high
   var tiles = copy layout.tiles
   tiles[low] = tile_for(pictures[low], for_low)
   tiles[high] = tile_for(pictures[high], for_high)
+  spec rects = layout.tiles.map(tile => tile.rect)
+  prove tiles.map(tile => tile.rect) == rects.swapped(low, high)
+  proof permutation_swapped(rects, low, high)
   Layout { score: score_tiles(tiles, pictures), tiles, gutters: layout.gutters }
 }
 
