@@ -205,6 +205,7 @@ pub fn swap_pictures(
   if swapped.score >= 0 { :acceptable([swapped]) } else { :overcropped(swapped) }
 }
 
+// The best of an outcome's layouts, which for a swap is the only one.
 pub spec fn first_layout(outcome: Outcome) -> Layout {
   match outcome {
     :acceptable(layouts) => layouts[0]

@@ -20,7 +20,10 @@ pub type SwapProblem =
 SwapProblem is Shown {
   fn text(self) -> Text {
     match self {
-      :wrong_tile_count(tiles, pictures) => "the layout has {tiles.with_noun("tile", "tiles")} for {pictures.with_noun("picture", "pictures")}"
+      :wrong_tile_count(tiles, pictures) => {
+        given = pictures.with_noun("picture", "pictures")
+        "the layout has {tiles.with_noun("tile", "tiles")} for {given}"
+      }
       :no_such_position(position) => "there's no picture at position {position}"
       :mismatched_tile(position) => "tile {position} wasn't made for its picture in this frame"
       :against_placing(position) => "picture {position} would lie where its placing doesn't allow"
@@ -80,6 +83,8 @@ pub fn swapped(layout: Layout, pictures: [Picture], frame: Frame, low: Int, high
   var tiles = copy layout.tiles
   tiles[low] = tile_for(pictures[low], for_low)
   tiles[high] = tile_for(pictures[high], for_high)
+
+  // The rectangles are the same ones in another order, so they still fill the frame.
   spec rects = layout.tiles.map(tile => tile.rect)
   prove tiles.map(tile => tile.rect) == rects.swapped(low, high)
   proof permutation_swapped(rects, low, high)
