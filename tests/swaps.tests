@@ -137,6 +137,26 @@ test "a layout is refused with a picture of another shape, even one that stays p
   ) fails :mismatched_tile(2)
 }
 
+test "a layout is refused with another width, height or gutter" {
+  other = each(
+    Frame { ..page, width: 2400, height: 1600 },
+    Frame { ..page, width: 1201 },
+    Frame { ..page, height: 801 },
+    Frame { ..page, gutter: 0 },
+    Frame { ..page, gutter: 7 },
+    Frame { ..page, gutter: 30 },
+  )
+
+  expect swap_pictures(best_layout(five, page), five, other, 0, 4) fails _
+}
+
+test "a lone picture suits any gutter, but only its own width and height" {
+  lone: List<Picture> = [Picture { width: 3, height: 2 }]
+  best = best_layout(lone, page)
+  expect acceptable(swap_pictures(best, lone, Frame { ..page, gutter: 30 }, 0, 0)) == best
+  expect swap_pictures(best, lone, Frame { ..page, width: 1201 }, 0, 0) fails _
+}
+
 test "a tile that's empty or outside the frame is refused" {
   var edited = best_layout(pair, wide)
   rect = edited.tiles[1].rect
