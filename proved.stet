@@ -213,6 +213,24 @@ pub proof fn the_same_position_twice_changes_nothing(
     and first_layout(outcome) == layout
 }
 
+// Whatever pictures the swap is given. A lone picture has no gutters, so it suits any gutter.
+pub proof fn a_swap_refuses_a_layout_that_was_made_for_another_frame(
+  layout: Layout,
+  arranged: [Picture],
+  made_for: Frame,
+  pictures: [Picture],
+  frame: Frame,
+  a: Int,
+  b: Int,
+) {
+  require layout.is_sound(arranged, made_for)
+  claim if swap_pictures(layout, pictures, frame, a, b) returns _ {
+    frame.width == made_for.width
+      and frame.height == made_for.height
+      and (frame.gutter == made_for.gutter or pictures.size == 1)
+  }
+}
+
 pub proof fn the_order_of_the_positions_does_not_matter(
   layout: Layout,
   pictures: [Picture],
