@@ -1,7 +1,7 @@
 # Notes
 
 ## Open questions about the spec
-- Should a swap be able to overrule a placing? The ticket on swaps doesn't mention placings, and rule 10 is about every layout of a spread. So a swap that would break rule 10 is refused. To allow it, search with `:either_page` or `:may_cross`, or give the swap those placings.
+None.
 
 ## Rules that must always hold
 1. My frame is filled exactly: every pixel belongs to one picture or one gutter, and nothing sticks out.
@@ -19,6 +19,7 @@
 13. A swap leaves every gutter, and every other picture's tile and crop, just as it was.
 14. After a swap, swapping the same two again gives back the layout that I began with, score and all.
 15. In a layout that I was given, by a search or a swap, any two of my pictures can be swapped unless that would break rule 10. Rules 1 to 4 and 10 hold of what I get. A swap that can't be made is refused with its reason, and never panics.
+16. A swap never answers with a layout that was made for another width, height or gutter. A lone picture suits any gutter.
 
 ## Other rules
 - A cut goes where the pictures' shapes put it. Importance decides which tree wins, and no picture is cropped just to give another more area. So two pictures of the same shape, alone in a frame, share it equally whatever their importance, unless one reaches its limit.

@@ -94,6 +94,20 @@ pub spec fn are_snug(frame: Frame, cells: [Rect]) -> Bool {
   }
 }
 
+pub proof fn cells_reach_the_far_corner(frame: Frame, cells: [Rect]) {
+  require are_visible(frame, cells), are_snug(frame, cells)
+  claim any cell in cells {
+    cell.x + cell.width == frame.width and cell.y + cell.height == frame.height
+  }
+
+  // Some cell takes in the last pixel of the larger frame.
+  gap = frame.gutter
+  (x, y) = (frame.width + gap - 1, frame.height + gap - 1)
+  prove cells.count(cell => {
+    cell.x <= x < cell.x + cell.width + gap and cell.y <= y < cell.y + cell.height + gap
+  }) == 1
+}
+
 // No gutter runs along the frame's edge, though its ends may touch it.
 pub spec fn avoid_the_edges(frame: Frame, gutters: [Gutter]) -> Bool {
   every gutter in gutters {

@@ -14,6 +14,8 @@ pub type SwapProblem =
   | no_such_position(Int)
   // The tile at this position wasn't made for its picture in this frame.
   | mismatched_tile(Int)
+  // The layout was made for another width, height or gutter.
+  | wrong_frame
   // The picture at this position would be on a page, or across the fold, against its placing.
   | against_placing(Int)
 
@@ -26,6 +28,7 @@ SwapProblem is Shown {
       }
       :no_such_position(position) => "there's no picture at position {position}"
       :mismatched_tile(position) => "tile {position} wasn't made for its picture in this frame"
+      :wrong_frame => "the layout was made for another width, height or gutter"
       :against_placing(position) => "picture {position} would lie where its placing doesn't allow"
     }
   }
@@ -61,11 +64,21 @@ pub spec fn placings_allow(
     and fold.is_well_placed(layout.tiles[a].rect, pictures[b].placing, frame, at)
 }
 
+// True if the two frames differ in nothing that the layout shows. A lone picture has no gutters.
+pub spec fn can_stand_for(frame: Frame, made_for: Frame, layout: Layout) -> Bool {
+  frame.width == made_for.width
+    and frame.height == made_for.height
+    and (frame.gutter == made_for.gutter or layout.tiles.size == 1)
+}
+
 // Returns the layout with each of two pictures in the other's rectangle, and a fresh score.
 pub fn swapped(layout: Layout, pictures: [Picture], frame: Frame, low: Int, high: Int) -> Layout
     fails SwapProblem {
   proved require low <= high
   claim if succeeds and layout.is_sound(pictures, frame) { result.is_sound(pictures, frame) }
+  claim every arranged: [Picture], made_for: Frame {
+    if succeeds and layout.is_sound(arranged, made_for) { can_stand_for(frame, made_for, layout) }
+  }
 
   if layout.tiles.size != pictures.size { fail :wrong_tile_count(layout.tiles.size, pictures.size) }
   if not (0 <= low < pictures.size) { fail :no_such_position(low) }
@@ -75,6 +88,8 @@ pub fn swapped(layout: Layout, pictures: [Picture], frame: Frame, low: Int, high
   for i, tile in layout.tiles {
     if not is_made_for(tile, pictures[i], frame) { fail :mismatched_tile(i) }
   }
+
+  if not suits_frame(layout, frame) { fail :wrong_frame }
 
   (for_low, for_high) = (layout.tiles[high].rect, layout.tiles[low].rect)
   if not may_take(pictures[low], for_low, frame) { fail :against_placing(low) }
@@ -96,6 +111,23 @@ fn is_made_for(tile: Tile, picture: Picture, frame: Frame) -> Bool {
   lies_in(tile.rect, frame)
     and may_take(picture, tile.rect, frame)
     and tile == tile_for(picture, tile.rect)
+}
+
+// A layout doesn't record its frame. But its tiles reach that frame's right and bottom edges, and
+// each of its gutters is as thick as that frame's.
+fn suits_frame(layout: Layout, frame: Frame) -> Bool {
+  proved require every tile in layout.tiles { lies_in(tile.rect, frame) }
+  claim every arranged: [Picture], made_for: Frame {
+    if layout.is_sound(arranged, made_for) { result == can_stand_for(frame, made_for, layout) }
+  } by {
+    if layout.is_sound(arranged, made_for) {
+      partition.cells_reach_the_far_corner(made_for, layout.tiles.map(tile => tile.rect))
+    }
+  }
+
+  layout.tiles.any(tile => tile.rect.x + tile.rect.width == frame.width)
+    and layout.tiles.any(tile => tile.rect.y + tile.rect.height == frame.height)
+    and layout.gutters.all(gutter => gutter.rect.span(gutter.direction) == frame.gutter)
 }
 
 // True unless the frame has a fold, and the picture's placing keeps it out of that rectangle.

@@ -147,14 +147,29 @@ test "a layout is refused with another width, height or gutter" {
     Frame { ..page, gutter: 30 },
   )
 
-  expect swap_pictures(best_layout(five, page), five, other, 0, 4) fails _
+  expect swap_pictures(best_layout(five, page), five, other, 0, 4) fails :wrong_frame
 }
 
 test "a lone picture suits any gutter, but only its own width and height" {
   lone: List<Picture> = [Picture { width: 3, height: 2 }]
   best = best_layout(lone, page)
   expect acceptable(swap_pictures(best, lone, Frame { ..page, gutter: 30 }, 0, 0)) == best
-  expect swap_pictures(best, lone, Frame { ..page, width: 1201 }, 0, 0) fails _
+  expect swap_pictures(best, lone, Frame { ..page, width: 1201 }, 0, 0) fails :wrong_frame
+}
+
+test "a mismatched tile is named before a wrong frame, and that before a placing" {
+  narrower = Frame { ..page, width: 1199 }
+  expect swap_pictures(best_layout(five, page), five, narrower, 0, 4) fails :mismatched_tile(_)
+
+  pictures = placed(pair, [:left_page, :right_page])
+  taller = Frame { ..spread, height: 801 }
+  expect swap_pictures(best_layout(pictures, spread), pictures, taller, 0, 1) fails :wrong_frame
+}
+
+test "a picture is refused with its proportions in other numbers" {
+  var pictures = copy five
+  pictures[0] = Picture { ..five[0], width: 3, height: 2 }
+  expect swap_pictures(best_layout(five, page), pictures, page, 0, 4) fails :mismatched_tile(0)
 }
 
 test "a tile that's empty or outside the frame is refused" {
@@ -226,5 +241,6 @@ test "a refusal says why" {
   expect "{SwapProblem.wrong_tile_count(5, 1)}" == "the layout has 5 tiles for 1 picture"
   expect "{SwapProblem.no_such_position(-1)}" == "there's no picture at position -1"
   expect "{SwapProblem.mismatched_tile(2)}" == "tile 2 wasn't made for its picture in this frame"
+  expect "{SwapProblem.wrong_frame}" == "the layout was made for another width, height or gutter"
   expect "{SwapProblem.against_placing(0)}" == "picture 0 would lie where its placing doesn't allow"
 }
