@@ -17,6 +17,7 @@ must not panic
 
 import ./fold { can_divide_at, is_lone_crosser, leaves_two_pages, spine_end, spine_start }
 import ./layout
+import ./likeness { are_mirror_images }
 import ./partition
 import ./picture
 import ./score
@@ -120,6 +121,12 @@ pub fn arrange(
 
   claim if succeeds and result is :acceptable(layouts) {
     1 <= layouts.size <= count and shortlist.are_ranked(layouts) and shortlist.are_distinct(layouts)
+  }
+
+  claim if succeeds and result is :acceptable(layouts) {
+    every i in 0..layouts.size, j in 0..layouts.size {
+      i == j or not are_mirror_images(layouts[i], layouts[j], frame)
+    }
   }
 
   claim if succeeds and result is :acceptable(layouts) {

@@ -1,7 +1,7 @@
 // Says when two layouts of the same pictures are too alike to be worth offering both.
 
 import ./layout { Layout }
-import ./partition { Direction, Rect }
+import ./partition { Direction, Frame, Rect }
 
 // The rule, for claims. It's true of a small change, and of the same rectangles in other places.
 pub spec fn look_alike(a: Layout, b: Layout) -> Bool {
@@ -30,6 +30,30 @@ spec fn spans_match(a: Layout, b: Layout, direction: Direction) -> Bool {
   every i in 0..min(ours.size, theirs.size) {
     (ours[i] - theirs[i]).abs() <= 1 + max(ours[i], theirs[i]) / 50
   }
+}
+
+// True if flipping one layout in the frame, left to right, top to bottom or both, brings every edge
+// of every picture near that edge in the other.
+pub spec fn are_mirror_images(a: Layout, b: Layout, frame: Frame) -> Bool {
+  match_once_flipped(a, b, frame, across: true, down: false)
+    or match_once_flipped(a, b, frame, across: false, down: true)
+    or match_once_flipped(a, b, frame, across: true, down: true)
+}
+
+spec fn match_once_flipped(a: Layout, b: Layout, frame: Frame, across: Bool, down: Bool) -> Bool {
+  a.tiles.size == b.tiles.size and every i, tile in a.tiles {
+    (ours, theirs) = (tile.rect, b.tiles[i].rect)
+    left = if across { frame.width - ours.x - ours.width } else { ours.x }
+    top = if down { frame.height - ours.y - ours.height } else { ours.y }
+    is_near(left, theirs.x, frame.width)
+      and is_near(left + ours.width, theirs.x + theirs.width, frame.width)
+      and is_near(top, theirs.y, frame.height)
+      and is_near(top + ours.height, theirs.y + theirs.height, frame.height)
+  }
+}
+
+spec fn is_near(edge: Int, other: Int, side: Int) -> Bool {
+  (edge - other).abs() <= 1 + 2 * side / 100
 }
 
 // True if a layout's numbers are small enough to compare, as they are in any frame.
