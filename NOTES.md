@@ -1,7 +1,7 @@
 # Notes
 
 ## Open questions about the spec
-None.
+- Should a stack in another order count as alike? A 3:2 of importance 2, a 16:9 with a limit of 0 and a square of importance 3 with a limit of 100, in 800 by 1200 with a gutter of 8, are best stacked with the 16:9 in the middle. The stack with the 16:9 on top is offered too, with heights of 436, 450 and 298 and a score of 501,904. It's no mirror image, and its heights differ by over 2%, so rule 6 keeps it.
 
 ## Rules that must always hold
 1. My frame is filled exactly: every pixel belongs to one picture or one gutter, and nothing sticks out.
@@ -20,6 +20,7 @@ None.
 14. After a swap, swapping the same two again gives back the layout that I began with, score and all.
 15. In a layout that I was given, by a search or a swap, any two of my pictures can be swapped unless that would break rule 10. Rules 1 to 4 and 10 hold of what I get. A swap that can't be made is refused with its reason, and never panics.
 16. A swap never answers with a layout that was made for another width, height or gutter. A lone picture suits any gutter.
+17. No two layouts that I'm offered together are mirror images.
 
 ## Other rules
 - A cut goes where the pictures' shapes put it. Importance decides which tree wins, and no picture is cropped just to give another more area. So two pictures of the same shape, alone in a frame, share it equally whatever their importance, unless one reaches its limit.

@@ -120,7 +120,9 @@ pub fn arrange(
   }
 
   claim if succeeds and result is :acceptable(layouts) {
-    1 <= layouts.size <= count and shortlist.are_ranked(layouts) and shortlist.are_distinct(layouts)
+    1 <= layouts.size <= count
+      and shortlist.are_ranked(layouts)
+      and shortlist.are_distinct(layouts, frame)
   }
 
   claim if succeeds and result is :acceptable(layouts) {

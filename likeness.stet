@@ -1,14 +1,16 @@
 // Says when two layouts of the same pictures are too alike to be worth offering both.
 
 import ./layout { Layout }
-import ./partition { Direction, Frame, Rect }
+import ./partition { Direction, Frame, Length, Rect }
 
-// The rule, for claims. It's true of a small change, and of the same rectangles in other places.
-pub spec fn look_alike(a: Layout, b: Layout) -> Bool {
+// The rule, for claims. It's true of a small change, of a mirror image, and of the same rectangles
+// in other places.
+pub spec fn look_alike(a: Layout, b: Layout, frame: Frame) -> Bool {
   size = a.tiles.size
   if size != b.tiles.size { return false }
 
   2 * count_staying(a, b, size) > size
+    or are_mirror_images(a, b, frame)
     or (spans_match(a, b, :vertical) and spans_match(a, b, :horizontal))
 }
 
@@ -64,12 +66,16 @@ pub spec fn is_in_range(layout: Layout) -> Bool {
   }
 }
 
-pub fn are_alike(a: Layout, b: Layout) -> Bool {
+pub fn are_alike(a: Layout, b: Layout, frame: Frame) -> Bool {
   require a.tiles.size == b.tiles.size
   proved require is_in_range(a) and is_in_range(b)
-  claim result == look_alike(a, b)
+  claim result == look_alike(a, b, frame)
 
-  mostly_stay_put(a, b) or (have_same_spans(a, b, :vertical) and have_same_spans(a, b, :horizontal))
+  mostly_stay_put(a, b)
+    or mirrors(a, b, frame, across: true, down: false)
+    or mirrors(a, b, frame, across: false, down: true)
+    or mirrors(a, b, frame, across: true, down: true)
+    or (have_same_spans(a, b, :vertical) and have_same_spans(a, b, :horizontal))
 }
 
 // True for a small change: more than half of the pictures have their centers where they were.
@@ -92,8 +98,38 @@ inline fn holds_center(rect: Rect, other: Rect) -> Bool {
     and 0 < 2 * (other.y - rect.y) + other.height < 2 * rect.height
 }
 
-// True of both directions for the same rectangles in other places, as in a mirror image. Such a
-// layout scores the same as its original, so a search would otherwise offer little else.
+// A mirror image's cuts are placed afresh, so its tiles may differ by more than rounding.
+fn mirrors(a: Layout, b: Layout, frame: Frame, across: Bool, down: Bool) -> Bool {
+  require a.tiles.size == b.tiles.size
+  proved require is_in_range(a) and is_in_range(b)
+  claim result == match_once_flipped(a, b, frame, across, down)
+
+  for i, tile in a.tiles {
+    (rect, other) = (tile.rect, b.tiles[i].rect)
+    if not (lines_up(rect.x, rect.width, other.x, other.width, frame.width, across)
+        and lines_up(rect.y, rect.height, other.y, other.height, frame.height, down)) {
+      return false
+    }
+  }
+
+  true
+}
+
+// True if two stretches of one of the frame's sides begin and end near each other.
+inline fn lines_up(
+  start: Int,
+  span: Int,
+  other: Int,
+  other_span: Int,
+  side: Length,
+  flip: Bool,
+) -> Bool {
+  gap = (if flip { side - start - span } else { start }) - other
+  max(gap.abs(), (gap + span - other_span).abs()) <= 1 + side / 50
+}
+
+// True of both directions for the same rectangles in other places. Such a layout scores the same as
+// its original, so a search would otherwise offer little else.
 fn have_same_spans(a: Layout, b: Layout, direction: Direction) -> Bool {
   require a.tiles.size == b.tiles.size
   proved require is_in_range(a) and is_in_range(b)

@@ -43,30 +43,31 @@ pub proof fn no_layout_is_left_out_without_a_reason(
   claim if arrange(pictures, frame, seed, less, count) returns short
       and arrange(pictures, frame, seed, more, count) returns long
       and short is :acceptable(before) {
-    every earlier in before { is_offered_or_beaten(long, count, earlier) }
+    every earlier in before { is_offered_or_beaten(long, count, earlier, frame) }
   }
 
   claim if arrange(pictures, frame, seed, more, count) returns long
       and after_steps(Search(pictures, frame, seed, count), less) is some(so_far)
       and so_far.next_layout() is some(tried)
       and tried.score >= 0 {
-    is_offered_or_beaten(long, count, tried)
+    is_offered_or_beaten(long, count, tried, frame)
   }
 
   first = Search(pictures, frame, seed, count)
   search.a_step_accounts_for_every_layout(first, less)
+  search.steps_keep_the_frame_and_capacity(first, more)
   if arrange(pictures, frame, seed, more, count) returns long
       and after_steps(first, more) is some(last) {
     prove every layout: Layout {
-      if layout.score >= 0 and accounts_for(last.shortlist.layouts, count, layout) {
-        is_offered_or_beaten(long, count, layout)
+      if layout.score >= 0 and accounts_for(last.shortlist.layouts, count, layout, frame) {
+        is_offered_or_beaten(long, count, layout, frame)
       }
     }
   }
 }
 
-spec fn is_offered_or_beaten(outcome: Outcome, count: Count, layout: Layout) -> Bool {
-  outcome is :acceptable(layouts) and accounts_for(layouts, count, layout)
+spec fn is_offered_or_beaten(outcome: Outcome, count: Count, layout: Layout, frame: Frame) -> Bool {
+  outcome is :acceptable(layouts) and accounts_for(layouts, count, layout, frame)
 }
 
 // So the outcome is only :overcropped if every layout that was tried is.
@@ -101,7 +102,7 @@ pub proof fn a_search_keeps_at_most_five_spares(
   claim if after_steps(Search(pictures, frame, seed, count), steps) is some(so_far) {
     so_far.shortlist.layouts.size <= count + 5
   } by {
-    search.steps_keep_the_capacity(Search(pictures, frame, seed, count), steps)
+    search.steps_keep_the_frame_and_capacity(Search(pictures, frame, seed, count), steps)
   }
 }
 

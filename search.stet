@@ -23,6 +23,7 @@ pub type Search {
   waiting: Walk?,
 }
   claim every layout in @shortlist.layouts { layout.is_sound(@pictures, @frame) }
+  claim @shortlist.frame == @frame
   claim @walk.tree.cell_of.size == @pictures.size
   claim if @waiting is some(other) { other.tree.cell_of.size == @pictures.size }
 
@@ -40,7 +41,7 @@ pub fn Search.new(pictures: [Picture], frame: Frame, seed: Int, count: Count) ->
   waiting = if can_cross { Walk(grid, layout.score, ~seed, is_crossing: true) } else { none }
   walk = Walk(grid, layout.score, seed, is_crossing: false)
   capacity = count.saturating_add(spare_layouts)
-  Search { pictures, frame, shortlist: Shortlist(capacity, layout), walk, waiting }
+  Search { pictures, frame, shortlist: Shortlist(frame, capacity, layout), walk, waiting }
 }
 
 // Returns the layout that the next step will try, or none if its tree doesn't fit. It's for claims
@@ -57,11 +58,11 @@ pub fn Search.next_layout(self) -> Layout? {
 pub fn Search.step(edit self) {
   claim @shortlist.best_score() >= (old self).shortlist.best_score()
   claim if (old self).next_layout() is some(tried) {
-    accounts_for(@shortlist.layouts, @shortlist.capacity, tried)
+    accounts_for(@shortlist.layouts, @shortlist.capacity, tried, @frame)
   }
 
   claim every earlier in old @shortlist.layouts {
-    accounts_for(@shortlist.layouts, @shortlist.capacity, earlier)
+    accounts_for(@shortlist.layouts, @shortlist.capacity, earlier, @frame)
   }
 
   claim @pictures == old @pictures and @frame == old @frame
@@ -113,13 +114,13 @@ pub proof fn more_steps_never_score_worse(search: Search, fewer: Int, more: Int)
   if fewer < more { more_steps_never_score_worse(search, fewer, more - 1) }
 }
 
-pub proof fn steps_keep_the_capacity(search: Search, steps: Int) {
+pub proof fn steps_keep_the_frame_and_capacity(search: Search, steps: Int) {
   require steps >= 0
   claim if after_steps(search, steps) is some(last) {
-    last.shortlist.capacity == search.shortlist.capacity
+    last.frame == search.frame and last.shortlist.capacity == search.shortlist.capacity
   }
 
-  if steps > 0 { steps_keep_the_capacity(search, steps - 1) }
+  if steps > 0 { steps_keep_the_frame_and_capacity(search, steps - 1) }
 }
 
 pub proof fn a_step_accounts_for_every_layout(search: Search, steps: Int) {
@@ -127,8 +128,10 @@ pub proof fn a_step_accounts_for_every_layout(search: Search, steps: Int) {
   claim if after_steps(search, steps + 1) is some(next) {
     (layouts, capacity) = (next.shortlist.layouts, next.shortlist.capacity)
     after_steps(search, steps) is some(now)
-      and (every earlier in now.shortlist.layouts { accounts_for(layouts, capacity, earlier) })
-      and if now.next_layout() is some(tried) { accounts_for(layouts, capacity, tried) }
+      and (every earlier in now.shortlist.layouts {
+        accounts_for(layouts, capacity, earlier, next.frame)
+      })
+      and if now.next_layout() is some(tried) { accounts_for(layouts, capacity, tried, next.frame) }
   }
 }
 

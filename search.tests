@@ -90,7 +90,7 @@ test "a search of four photos does as well as trying every tree" {
 fn pick_from_all(tried: [Layout], count: Int) -> List<Layout> {
   var picked = List<Layout>()
   for layout in tried.filter(layout => layout.score >= 0).sorted_by(layout => -layout.score) {
-    if picked.size < count and not picked.any(kept => are_alike(kept, layout)) {
+    if picked.size < count and not picked.any(kept => are_alike(kept, layout, page)) {
       picked.push(layout)
     }
   }

@@ -2,6 +2,9 @@ import ./layout { Tile }
 import ./partition { Rect }
 import ./picture { Crop }
 
+// No layout below comes near another by being flipped in this.
+const frame = Frame { width: 1_000_000_000, height: 1000 }
+
 // These layouts are alike if their widths are within about 2%.
 fn layout_of(width: Int, score: Int) -> Layout {
   rect = Rect { x: width * 10_000, y: 0, width, height: 1 }
@@ -11,7 +14,7 @@ fn layout_of(width: Int, score: Int) -> Layout {
 
 // Takes and returns each layout's width and score.
 fn kept_of(capacity: Count, offers: [(Int, Int)]) -> List<(Int, Int)> {
-  var shortlist = Shortlist(capacity, layout_of(offers[0].0, offers[0].1))
+  var shortlist = Shortlist(frame, capacity, layout_of(offers[0].0, offers[0].1))
   for (width, score) in offers[1..] { shortlist.offer(layout_of(width, score)) }
   shortlist.layouts.map(layout => (layout.tiles[0].rect.width, layout.score))
 }

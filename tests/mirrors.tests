@@ -58,8 +58,8 @@ test "a stack isn't offered again upside down" {
 
   frame = Frame { width: 800, height: 1200, gutter: 8 }
   :acceptable(layouts) = arrange(pictures, frame, 1, 20_000) else panic("acceptable")
-  heights = layouts.map(layout => layout.tiles.map(tile => tile.rect.height))
-  expect heights[0] == [427, 450, 307] and layouts[0].score == 507_703
-  expect layouts.all(layout => layout.score != 501_904)
+  stacks = layouts.map(layout => layout.tiles.map(tile => (tile.rect.y, tile.rect.height)))
+  expect stacks[0] == [(773, 427), (315, 450), (0, 307)] and layouts[0].score == 507_703
+  expect not stacks.has([(0, 436), (444, 450), (902, 298)])
   expect_no_mirror_images(layouts, frame)
 }
