@@ -94,6 +94,12 @@ test "four photos face each other beside a panorama that runs the whole width" {
   expect row.count(rect => rect.x >= 1208) == 2
 }
 
+test "a band is cut at the one height that keeps limits that are all equal" {
+  pictures = [photo(3, 1, :may_cross), photo(4, 3), photo(1, 1)]
+  best = best_layout(pictures, Frame { ..spread, height: 1611 })
+  expect sizes(best) == [(2408, 643), (1200, 960), (1200, 960)] and best.score == 783_751
+}
+
 // Returns a picture that's perfect at that size.
 fn made_for(width: Int, height: Int, placing: Placing) -> Picture {
   photo(width, height, placing, importance: width * height)
