@@ -2,6 +2,7 @@ import random { Rng }
 import ./layout { Layout, lay_out }
 import ./partition { Frame, Rect }
 import ./picture { Percent, Picture }
+import ./tests/helpers { is_within_limit }
 import ./tree { Tree, between_pages }
 
 const spread = Frame { width: 2408, height: 800, gutter: 8, fold: 1204 }
@@ -113,6 +114,39 @@ test "a band's cut keeps the limits just when some pixel does, and then the wors
   least = least_loss_from(0, pictures)
   expect (layout.score >= 0) == (least < 1.0)
   if least < 1.0 { expect worst_loss(layout).is_near(least, 0.003) }
+}
+
+// Returns the heights at which each of the pictures keeps its limit, if it's that wide.
+fn heights_within_limits(pictures: [Picture], width: Int) -> List<Int> {
+  heights = List.filled_by(4 * width, i => i + 1)
+  heights.filter(height => pictures.all(picture => is_within_limit(picture, width, height)))
+}
+
+test "a band's cut keeps the limits in just the frames that have a pixel for it" (
+  seed: Int,
+  are_limits_equal: Bool,
+) {
+  var rng = random.new(seed)
+  (page, gutter, common) = (rng.between(5, 300), rng.below(10), rng.between(0, 40))
+  pictures = [(2400, 800), (1200, 900), (1200, 1000)].map(((width, height)) => {
+    max_crop_percent = if are_limits_equal { common } else { rng.between(0, 40) }
+    Picture { ..about(width, height, edit rng), max_crop_percent }
+  })
+
+  width = 2 * page + gutter
+  above = heights_within_limits(pictures[..1], width)
+  below = heights_within_limits(pictures[1..], page)
+  if above.is_empty() or below.is_empty() { return }
+
+  // Near each end of this range, there's only a pixel or two to choose from.
+  least = above[0] + gutter + below[0]
+  most = least + above.size - 1 + below.size - 1
+  for height in [least - 1, least, least + 1, most - 1, most, most + 1] {
+    frame = Frame { width, height, gutter, fold: page + gutter / 2 }
+    is_acceptable =
+      lay_out(band_over_pages(), pictures, frame) is some(layout) and layout.score >= 0
+    expect is_acceptable == (least <= height <= most)
+  }
 }
 
 test "a column's cut keeps the limits if some pixels would keep them a point stricter" {
