@@ -75,13 +75,12 @@ fn cut_blocks(tree: Tree, pictures: [Picture], outline: Outline, frame: Frame) -
   if keeps_limits(parts, tree, pictures) { return parts }
 
   natural = block_shapes(outline, measured)
-  var strained = strained_blocks(tree, pictures, outline, natural, parts)
-  if outline.branch.cuts.size > 1 and not strained.is_empty() {
+  if outline.branch.cuts.size > 1 {
     spans = balance_within_limits(tree, pictures, outline, natural, parts) else return parts
     parts = try cut_along(tree, outline, spans, measured, frame)
-    strained = strained_blocks(tree, pictures, outline, natural, parts)
   }
 
+  strained = strained_blocks(tree, pictures, outline, natural, parts)
   if strained.is_empty() { return parts }
 
   spans = recut_blocks(tree, pictures, outline, strained, parts)
