@@ -21,9 +21,8 @@ fn best_layout(pictures: [Picture], frame: Frame = spread, seed: Int = 1) -> Lay
   layouts[0]
 }
 
-fn closest_layout(pictures: [Picture]) -> Layout {
-  :overcropped(closest) =
-    arrange(pictures, spread, 1, 20_000) else panic("the limits can't be kept")
+fn closest_layout(pictures: [Picture], frame: Frame = spread) -> Layout {
+  :overcropped(closest) = arrange(pictures, frame, 1, 20_000) else panic("the limits can't be kept")
   closest
 }
 
@@ -76,12 +75,43 @@ test "a panorama that may cross runs over the fold, beside a square" {
   expect best.score == 1_000_000
 }
 
-test "a photo doesn't cross by a sliver" {
+test "a photo that would cross by a sliver is widened to its fifth" {
   pictures = [photo(16, 9, :may_cross), photo(5, 4)]
   expect sizes(best_layout(pictures, Frame { ..spread, fold: none }))[0] == (1409, 800)
 
   best = best_layout(pictures)
-  expect sizes(best) == [(1200, 800), (1200, 800)] and best.score == 787_962
+  expect sizes(best) == [(1505, 800), (895, 800)] and best.score == 831_672
+}
+
+const tall_spread = Frame { width: 2400, height: 1600, gutter: 8, fold: 1200 }
+
+test "a square gets just its fifth, with any limit that allows that" {
+  best = best_layout([photo(1, 1, :may_cross, limit: each(7, 20, 100)), photo(2, 3)], tall_spread)
+  expect sizes(best) == [(1500, 1600), (892, 1600)] and best.score == 795_158
+  expect best.tiles.map(tile => tile.crop.lost()) == [0.0625, 0.16375]
+}
+
+test "a square that has its fifth at its limit stays there" {
+  best = best_layout([photo(1, 1, :may_cross, limit: 5), photo(2, 3)], tall_spread)
+  expect sizes(best) == [(1520, 1600), (872, 1600)] and best.score == 785_576
+}
+
+test "a cut doesn't move for a fifth if that would break a limit" {
+  (square, portrait, score) = each((3, 20, -9687), (20, 16, -52_500))
+  pictures = [photo(1, 1, :may_cross, limit: square), photo(2, 3, limit: portrait)]
+  expect closest_layout(pictures, tall_spread).score == score
+}
+
+test "a square gets its fifth from a column of two" {
+  best = best_layout([photo(1, 1, :may_cross), photo(3, 2), photo(1, 1)], tall_spread)
+  expect sizes(best)[0] == (1500, 1600) and best.score >= 650_000
+  expect rects(best)[1..].all(rect => rect.width == 892)
+}
+
+test "a photo gets its fifth in a band, whether or not its neighbor's limit is reached" {
+  square = photo(1, 1, limit: each(5, 20))
+  pictures = [photo(3, 2, :may_cross), photo(3, 2), square, photo(16, 9)]
+  expect best_layout(pictures, Frame { ..tall_spread, height: 1500 }).score >= 800_000
 }
 
 test "four photos face each other beside a panorama that runs the whole width" {
