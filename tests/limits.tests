@@ -1,9 +1,9 @@
 // Checks that cuts land where the crop limits can be kept. What's possible is worked out here by
 // trying every pixel, with none of the package's shapes or trees.
 
-import collage { Frame, Picture, arrange }
+import collage { Frame, Picture, Placing, Rect, arrange }
 import random
-import ./helpers { is_within_limit }
+import ./helpers { is_clear_of_the_fold, is_within_limit }
 
 // True if some straight cuts give each picture a tile within its limit.
 fn can_keep_limits(pictures: [Picture], width: Int, height: Int, gutter: Int) -> Bool {
@@ -80,6 +80,61 @@ test "any two pictures keep their limits just when some cut lets them" (
   gutter: Gap,
 ) {
   expect_acceptable_if_possible([first, second], Frame { width, height, gutter })
+}
+
+// True if some cut of a spread, with either picture first, keeps their limits and placings.
+fn can_cut_spread(pictures: [Picture; 2], frame: Frame, fold: Int) -> Bool {
+  whole = Rect { x: 0, y: 0, width: frame.width, height: frame.height }
+  var cuts = List<(Rect, Rect)>()
+  for x in 1 + frame.gutter..frame.width {
+    cuts.push(
+      (Rect { ..whole, width: x - frame.gutter }, Rect { ..whole, x, width: frame.width - x })
+    )
+  }
+
+  for y in 1 + frame.gutter..frame.height {
+    cuts.push(
+      (Rect { ..whole, height: y - frame.gutter }, Rect { ..whole, y, height: frame.height - y })
+    )
+  }
+
+  cuts.any(((first, second)) => {
+    [0, 1].any(i => {
+      suits(pictures[i], first, frame, fold) and suits(pictures[1 - i], second, frame, fold)
+    })
+  })
+}
+
+fn suits(picture: Picture, rect: Rect, frame: Frame, fold: Int) -> Bool {
+  is_within_limit(picture, rect.width, rect.height)
+    and is_clear_of_the_fold(picture, rect, frame, fold)
+}
+
+// The pictures roughly suit a cut that leaves the first about a fifth on one side of the fold, or
+// else any cut at all.
+test "two pictures get an acceptable spread just when some cut keeps their limits and placings" (
+  seed: Int,
+  placings: [Placing; 2],
+) {
+  var rng = random.new(seed)
+  side = if rng.chance(0.5) { 20 } else { 600 }
+  (width, height) = (rng.between(4, 2 * side), rng.between(2, side))
+  left = rng.between(1, width - 1)
+  fold = [left / 5, left * 4 / 5, left * 4 / 5, rng.below(width)][rng.below(4)]
+  frame = Frame { width, height, gutter: rng.below(side / 10) }
+
+  var pictures = [Picture { width: left, height }, Picture { width: width - left, height }]
+  for i, edit picture in pictures {
+    picture.height = rng.between(height * 9 / 10, height * 11 / 10)
+    picture.max_crop_percent = rng.between(0, if rng.chance(0.8) { 20 } else { 100 })
+    picture.placing = if rng.chance(0.4) { :may_cross } else { placings[i] }
+  }
+
+  for at in [fold, width - fold] {
+    spread = Frame { ..frame, fold: at }
+    outcome = arrange(pictures, spread, seed, budget: 500) catch _ { continue }
+    expect (outcome is :acceptable(_)) == can_cut_spread(pictures, spread, at)
+  }
 }
 
 const shapes = [(3, 2), (2, 3), (4, 3), (3, 4), (1, 1), (16, 9), (3, 1)]

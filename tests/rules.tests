@@ -1,7 +1,7 @@
 // Checks the rules from a caller's side, by painting pixels and with none of the package's helpers.
 
 import collage { Frame, Layout, Outcome, Picture, Rect, arrange, swap_pictures }
-import ./helpers { is_within_limit }
+import ./helpers { is_clear_of_the_fold, is_within_limit }
 
 type Side = Int where 1 <= it <= 40
 type Small = Int where 1 <= it <= 5
@@ -163,18 +163,6 @@ test "numbers of any size give honest crops, and areas that add up" (
     }
 
     expect grown_area == i128(frame.width + frame.gutter) * i128(frame.height + frame.gutter)
-  }
-}
-
-fn is_clear_of_the_fold(picture: Picture, rect: Rect, frame: Frame, fold: Int) -> Bool {
-  spine = fold - frame.gutter / 2
-  (left, right) = (rect.x, rect.x + rect.width)
-  if right <= spine {
-    picture.placing is not :right_page
-  } else if left >= spine + frame.gutter {
-    picture.placing is not :left_page
-  } else {
-    picture.placing is :may_cross and 5 * min(fold - left, right - fold) >= rect.width
   }
 }
 
