@@ -12,7 +12,7 @@
 6. The layouts that I'm offered differ from each other, and the best comes first. One that was found is only dropped while the search has one as good that's like it, or enough that are as good.
 7. A search is refused only if I give no pictures, or more than the frame has room for, or a spread that rule 11 refuses. Otherwise I get an answer, and never a panic.
 8. A search never keeps more than five layouts beyond the number that I asked for.
-9. If a tree, cropped evenly, keeps each of my limits with a point to spare, then that's how it's laid out, and raising any of those limits leaves its tiles just as they are.
+9. If a tree, cropped evenly, keeps each of my limits with a point to spare, then that's how it's laid out, and raising any of those limits leaves its tiles just as they are. Where a cut then moves for a fifth, that holds of limits that it keeps both before and after the move.
 10. In every layout of a spread, even an overcropped one, each picture is wholly on a page that I allowed it, or is one that may cross and has a fifth of its width on each side of the fold.
 11. A lone picture that may cross fills a spread, if it has its fifth on each side. Any other spread is answered just when its pictures can be divided between the pages as their placings allow, with none crossing, so that each page has at least one and no more than it has room for. The budget plays no part.
 12. The other rules hold of a spread too. Without a fold, placings change nothing.
@@ -21,6 +21,7 @@
 15. In a layout that I was given, by a search or a swap, any two of my pictures can be swapped unless that would break rule 10. Rules 1 to 4 and 10 hold of what I get. A swap that can't be made is refused with its reason, and never panics.
 16. A swap never answers with a layout that was made for another width, height or gutter. A lone picture suits any gutter.
 17. No two layouts that I'm offered together are mirror images.
+18. With an ordinary budget, two pictures that aren't refused get an acceptable spread just when some cut keeps their limits and placings.
 
 ## Other rules
 - A cut goes where the pictures' shapes put it. Importance decides which tree wins, and no picture is cropped just to give another more area. So two pictures of the same shape, alone in a frame, share it equally whatever their importance, unless one reaches its limit.
@@ -37,8 +38,9 @@
 - Of two layouts with the same score, the one that was found first comes first.
 - The spine is as wide as the gutter, and starts half a gutter, rounded down, to the left of the fold. The pages are what's left on each side of it.
 - A spread's refusal gives the first reason that applies: a page has no pixel, a page would be empty, or the pages haven't room. Having no pictures, or too many for the whole frame, comes before those. A fold below 0 is past the frame's edge.
-- A cut may be put on the spine, but is never moved to make up a crossing picture's fifth.
-- Where nothing crosses, each page shares its cropping just as a frame of its own would. Where something does, cropping is shared as evenly as the cuts on the spine allow, and a limit never invites it. "As evenly" means that each cut between blocks goes where the worst crop is least, as README.md says.
+- A picture that may cross, and only reaches into the spine, gets a cut moved for its fifth just as one that lies over the fold does.
+- A cut only moves for a fifth if that makes the layout acceptable, so no cut of an overcropped outcome has moved.
+- Where nothing crosses, each page shares its cropping just as a frame of its own would. Where something does, cropping is shared as evenly as the cuts on the spine, and any that moved for a fifth, allow, and a limit never invites it. "As evenly" means that each cut between blocks goes where the worst crop is least, as README.md says.
 - If pictures face each other above or below one that crosses, and the tree plainly can't keep its limits, it's cropped as if it had no limits. That only shows in an overcropped outcome.
 - If a picture may cross, every other step of the budget looks for layouts in which one does. So allowing a crossing that doesn't help can lower the best score a little.
 - A spread takes no more than about twice as long as the same call without a fold.

@@ -1,6 +1,6 @@
 import random { Rng }
 import ./layout { Layout, lay_out }
-import ./partition { Frame, Rect }
+import ./partition { Frame }
 import ./picture { Percent, Picture }
 import ./tests/helpers { is_within_limit }
 import ./tree { Tree, between_pages }
@@ -90,13 +90,6 @@ test "one page's cuts aren't tied to the other's where nothing crosses" {
   tree =
     Tree([Cut { cell: 0, direction: :horizontal }, across, Cut { ..across, cell: 1 }], [0, 1, 2, 3])
   expect lay_out(tree, pictures, spread) is none
-}
-
-test "a cut isn't moved to make up a crossing picture's fifth" {
-  tree = Tree([Cut { cell: 0, direction: :vertical }], [0, 1])
-  expect lay_out(tree, [photo(1504, 800), photo(896, 800)], spread) is none
-  expect lay_out(tree, [photo(1505, 800), photo(895, 800)], spread) is some(layout)
-    and layout.tiles[0].rect == Rect { x: 0, y: 0, width: 1505, height: 800 }
 }
 
 fn limited(pictures: [Picture], edit rng: Rng) -> List<Picture> {

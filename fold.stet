@@ -1,7 +1,7 @@
 // Where a spread's pages lie, where its pictures may go, and how they can be divided.
 
 import ./layout { Tile }
-import ./partition { Frame, Rect }
+import ./partition { Frame, Length, Rect }
 import ./picture { Picture, Placing }
 import ./start { capacity }
 
@@ -106,6 +106,20 @@ pub fn lies_across(x: Int, width: Int, fold: Int) -> Bool {
 
   fifth = width.ceil_div(5)
   x + fifth <= fold <= x + width - fifth
+}
+
+// Returns the nearest width that gives a tile its fifths, if one of its edges stays `reach` pixels
+// short of the fold.
+pub fn nearest_crossing_width(width: Length, reach: Int) -> Int? {
+  proved require reach <= 0x1_0000_0000
+  claim (result is none) == (reach < 1)
+  claim if result is some(nearest) {
+    nearest >= 1 and has_its_fifths(0, nearest, reach) and every other: Int {
+      if has_its_fifths(0, other, reach) { (nearest - width).abs() <= (other - width).abs() }
+    }
+  }
+
+  if reach < 1 { none } else { width.clamp((5 * reach).ceil_div(4), 5 * reach) }
 }
 
 // The numbers of pictures that the left page could have. There are none if `fewest` is above

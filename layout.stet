@@ -1,12 +1,12 @@
 // Lays a tree of cuts out in a frame, in whole pixels.
 
-part spread, proofs/course, proofs/even
+part spread, fifth, proofs/course, proofs/even
 
 import ./balance { balance_evenly, balance_within_limits }
 import ./fold
 import ./leeway { can_shift_cropping, measure_leeway, place_cut }
-import ./outline { Outline, outline_of }
-import ./partition { Frame, Gutter, GutterWidth, Partition, Rect }
+import ./outline { Block, Outline, outline_of }
+import ./partition { Frame, Gutter, GutterWidth, Length, Partition, Rect }
 import ./picture { Crop, Picture, Placing }
 import ./score { score_tiles }
 import ./shape { Extent, Shape, Space, share_evenly }
@@ -57,12 +57,10 @@ pub fn lay_out(tree: Tree, pictures: [Picture], frame: Frame) -> Layout? {
 
   // If cropping evenly keeps the limits, that's how the tree is laid out, if the fold lets it be.
   claim if even_cuts(tree, aspects_of(pictures), placings_of(pictures), frame) is some(even) {
-    if keeps_limits(even, tree, pictures) {
-      if frame.fold is some(at) and not keeps_out_of_fold(even, tree, placings_of(pictures), at) {
-        result is none
-      } else {
-        result is some(layout) and layout.tiles == tiles_of(even, tree, pictures)
-      }
+    if keeps_limits(even, tree, pictures)
+        and (frame.fold is not some(at)
+          or keeps_out_of_fold(even, tree, placings_of(pictures), at)) {
+      result is some(layout) and layout.tiles == tiles_of(even, tree, pictures)
     }
   } else {
     result is none

@@ -159,28 +159,42 @@ pub fn Outline.frames(self, parts: Partition) -> List<Frame> {
   frames
 }
 
-// A subtree with no cut on the spine.
+// A subtree that can be cut as a frame of its own, with the numbers that its cuts have in the whole
+// tree.
 pub data Block { tree: Tree, pictures: List<Picture>, numbers: List<Size> }
   where pictures.size == tree.cell_of.size and numbers.size == tree.cuts.size
 
-// Returns one block, with the numbers that its cuts have in the whole tree.
+// Returns one of the blocks that the outline leaves.
 pub fn Outline.block(self, block: Size, tree: Tree, pictures: [Picture]) -> Block {
   require pictures.size == tree.cell_of.size, @block_of.size == tree.cell_of.size
   require block <= @branch.cuts.size
   claim every k in result.numbers { k < tree.cuts.size }
 
-  // The number that each cell has within the block, and the picture that's in it.
-  var cells: List<(Size, Size)> = List.filled(pictures.size, (0, 0))
+  // Its own cuts come after the last of the outline's that takes something from it.
+  first = @first_cell(block)
+  last = @branch.cuts.find_last_where(cut => cut.cell == block)
+  Block.of(tree, pictures, first, if last is some(at) { @branch.numbers[at] + 1 } else { first })
+}
+
+// Returns what the cuts from number `next` on make of one cell.
+pub fn Block.of(tree: Tree, pictures: [Picture], first: Size, next: Size) -> Block {
+  require pictures.size == tree.cell_of.size, first < pictures.size
+  claim every k in result.numbers { k < tree.cuts.size }
+
+  // The number that each cell has within the block, if it's there, and the picture that's in it.
+  var cells: List<(Size?, Size)> = List.filled(pictures.size, (none, 0))
   for i, cell in tree.cell_of { cells[cell].1 = i }
 
-  first = @first_cell(block)
+  cells[first].0 = 0
   var branch = Branch {}, inside: List<Picture> = [pictures[cells[first].1]]
-  for k, cut in tree.cuts {
+  for k in next..tree.cuts.size {
     invariant cells.size == pictures.size and inside.size == branch.cuts.size + 1
-    invariant every (number, picture) in cells { number < inside.size and picture < pictures.size }
+    invariant every (number, picture) in cells {
+      (number else 0) < inside.size and picture < pictures.size
+    }
 
-    if k < first or @block_of[k + 1] != block { continue }
-    cells[k + 1].0 = branch.add(cut, cells[cut.cell].0, k)
+    number = cells[tree.cuts[k].cell].0 else continue
+    cells[k + 1].0 = branch.add(tree.cuts[k], number, k)
     inside.push(pictures[cells[k + 1].1])
   }
 

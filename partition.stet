@@ -214,6 +214,23 @@ pub fn Partition.first_span(self, k: Size, cell: Size) -> Int {
   if gutter.direction is :vertical { gutter.rect.x - first.x } else { gutter.rect.y - first.y }
 }
 
+// Returns the right edge of the cell that vertical cut number k divided. No earlier cut runs
+// through that cell, so it's the nearest of those to the right, or else the frame's edge.
+pub fn Partition.right_edge(self, k: Size) -> Int {
+  require k < @gutters.size
+  claim 0 <= result <= @frame.width
+
+  own = @gutters[k].rect
+  var edge: Int = @frame.width
+  for Gutter { direction, rect } in @gutters[..k] {
+    if direction is :vertical and rect.x > own.x and rect.y <= own.y < rect.y + rect.height {
+      edge = min(edge, rect.x)
+    }
+  }
+
+  edge
+}
+
 // Returns the cells in another order, which names each of them once.
 pub fn Partition.cells_in(self, order: [Size]) -> List<Rect> {
   proved require is_permutation(order, range_list(0, @cells.size))

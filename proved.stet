@@ -5,7 +5,7 @@ import ./collage {
   has_room_at, most_on_left, most_on_right, most_pictures, swap_pictures,
 }
 import ./fold { follows_placings, leaves_two_pages }
-import ./layout { even_tiles_stay, lay_out }
+import ./layout { even_tiles_stay, lay_out, needs_no_move }
 import ./partition
 import ./score { respects_limits }
 import ./search { Search, after_steps }
@@ -125,7 +125,8 @@ spec fn square_of(rect: Rect, pitch: Int, columns: Int) -> Int {
 }
 
 // With every limit at 100 a tree is cropped evenly. Any limits that those tiles keep give the same
-// tiles, and so do any higher ones.
+// tiles, and so do any higher ones. That leaves out a tree whose cut then moves for a fifth, since
+// a limit may give the picture its fifth in another way.
 pub proof fn limits_that_even_cropping_keeps_move_no_tile(
   tree: Tree,
   frame: Frame,
@@ -136,6 +137,7 @@ pub proof fn limits_that_even_cropping_keeps_move_no_tile(
   require pictures.size == tree.cell_of.size
   require only_raises_limits(pictures, raised), only_raises_limits(pictures, free)
   require every picture in free { picture.max_crop_percent == 100 }
+  require needs_no_move(tree, free, frame)
   claim if lay_out(tree, free, frame) is some(even) and respects_limits(even.tiles, pictures) {
     lay_out(tree, raised, frame) is some(layout)
       and layout.tiles == even.tiles

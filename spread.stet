@@ -14,27 +14,41 @@ fn cut_spread(tree: Tree, pictures: [Picture], frame: Frame, at: Int) -> Partiti
 
   claim if tree.fits(frame) and tree.follows_placings(pictures, frame) { result is not none }
   claim if even_cuts(tree, aspects_of(pictures), placings_of(pictures), frame) is some(even) {
-    if keeps_limits(even, tree, pictures) {
-      if keeps_out_of_fold(even, tree, placings_of(pictures), at) {
-        result == even
-      } else {
-        result is none
-      }
+    if keeps_limits(even, tree, pictures)
+        and keeps_out_of_fold(even, tree, placings_of(pictures), at) {
+      result == even
     }
   } else {
     result is none
   }
 
   placings = placings_of(pictures)
+  parts = try cut_by_shapes(tree, pictures, placings, frame)
+  proof pages_keep_out_of_fold(parts, tree, pictures, at)
+  if keeps_out_of_fold(parts, tree, placings, at) { return parts }
+
+  moved = try make_up_fifths(tree, pictures, parts, try Length.of(at))
+  if keeps_out_of_fold(moved, tree, placings, at) { moved } else { none }
+}
+
+// Puts each cut on the spine or where the pictures' shapes and limits would have it, whatever then
+// lies over the fold.
+fn cut_by_shapes(tree: Tree, pictures: [Picture], placings: [Placing], frame: Frame) -> Partition? {
+  require pictures.size == tree.cell_of.size, placings.size == pictures.size
+  proved require frame.fold is not none
+  claim is_cut_by(result, tree, frame)
+  claim if even_cuts(tree, aspects_of(pictures), placings, frame) is some(even) {
+    if keeps_limits(even, tree, pictures) { result == even }
+  } else {
+    result is none
+  }
+
   outline = try outline_of(tree, placings)
-  parts = try if outline.branch.cuts.is_empty() {
+  if outline.branch.cuts.is_empty() {
     cut_frame(tree, pictures, frame)
   } else {
     cut_blocks(tree, pictures, outline, frame)
   }
-
-  proof pages_keep_out_of_fold(parts, tree, pictures, at)
-  if keeps_out_of_fold(parts, tree, placings, at) { parts } else { none }
 }
 
 fn placings_of(pictures: [Picture]) -> List<Placing> { pictures.map(picture => picture.placing) }
@@ -165,15 +179,30 @@ fn recut_blocks(
   proved require every (block, _) in strained { block <= outline.branch.cuts.size }
   claim result.size == tree.cuts.size
 
-  var spans = List.filled_by(tree.cuts.size, k => F64(even.first_span(k, tree.cuts[k].cell)))
+  var spans = spans_of(tree, even)
   for (number, frame) in strained {
     block = outline.block(number, tree, pictures)
     measured = measure_parts(block.tree, aspects_of(block.pictures), frame.gutter)
     parts = shift_cropping(block.tree, block.pictures, measured, frame) else continue
-    for k, cut in block.tree.cuts { spans[block.numbers[k]] = F64(parts.first_span(k, cut.cell)) }
+    copy_spans(block, parts, edit spans)
   }
 
   spans
+}
+
+fn spans_of(tree: Tree, parts: Partition) -> List<F64> {
+  require parts.cells.size == tree.cell_of.size
+  claim result.size == tree.cuts.size
+
+  List.filled_by(tree.cuts.size, k => F64(parts.first_span(k, tree.cuts[k].cell)))
+}
+
+// Gives the block's cuts, among those of the whole tree, the spans that they have in `parts`.
+fn copy_spans(block: Block, parts: Partition, edit spans: [F64]) {
+  require parts.cells.size == block.tree.cell_of.size
+  proved require every k in block.numbers { k < spans.size }
+
+  for k, cut in block.tree.cuts { spans[block.numbers[k]] = F64(parts.first_span(k, cut.cell)) }
 }
 
 // Returns each block's natural shape.

@@ -153,6 +153,20 @@ fn left_cell(cell: Size, right_cuts: Size) -> Int {
   if cell == 0 { 0 } else { cell + right_cuts + 1 }
 }
 
+// Returns the number of the last vertical cut on the way down to a cell, if there's any.
+pub fn Tree.last_vertical_cut(self, cell: Size) -> Size? {
+  claim if result is some(k) { k < @cuts.size }
+
+  var within = cell
+  for k, cut in reverse @cuts {
+    if within != cut.cell and within != k + 1 { continue }
+    if cut.direction is :vertical { return k }
+    within = cut.cell
+  }
+
+  none
+}
+
 // Puts each of two pictures in the other's cell.
 pub fn Tree.swap_pictures(edit self, a: Size, b: Size) {
   require a < @cell_of.size, b < @cell_of.size

@@ -27,9 +27,19 @@ spec fn even_cuts(tree: Tree, aspects: [F64], placings: [Placing], frame: Frame)
   }
 }
 
+// False of a tree that's only laid out because a cut moves to give some picture its fifth.
+pub spec fn needs_no_move(tree: Tree, pictures: [Picture], frame: Frame) -> Bool {
+  require pictures.size == tree.cell_of.size
+
+  at = frame.fold else return true
+  even = even_cuts(tree, aspects_of(pictures), placings_of(pictures), frame) else return true
+  keeps_out_of_fold(even, tree, placings_of(pictures), at)
+}
+
 pub proof fn even_tiles_stay(tree: Tree, frame: Frame, free: [Picture], limited: [Picture]) {
   require free.size == tree.cell_of.size, limited.size == free.size
   require every i in 0..free.size { free[i] == Picture { ..limited[i], max_crop_percent: 100 } }
+  require needs_no_move(tree, free, frame)
   claim if lay_out(tree, free, frame) is some(even) and score.respects_limits(even.tiles, limited) {
     lay_out(tree, limited, frame) is some(layout) and layout.tiles == even.tiles
   }
