@@ -43,7 +43,7 @@
 - Where nothing crosses, each page shares its cropping just as a frame of its own would. Where something does, cropping is shared as evenly as the cuts on the spine, and any that moved for a fifth, allow, and a limit never invites it. "As evenly" means that each cut between blocks goes where the worst crop is least, as README.md says.
 - If pictures face each other above or below one that crosses, and the tree plainly can't keep its limits, it's cropped as if it had no limits. That only shows in an overcropped outcome.
 - If a picture may cross, every other step of the budget looks for layouts in which one does. So allowing a crossing that doesn't help can lower the best score a little.
-- A spread takes no more than about twice as long as the same call without a fold.
+- An ordinary spread of twelve photos has to stay within about twice as long as the same call without a fold. Other spreads may take longer, as README.md says.
 - The rules on where cuts go and how cropping is shared are for searches. A swap moves no cut, even if that would keep a limit.
 - The order of a swap's two positions doesn't matter, even to a refusal. If both are at fault, it names the lower.
 - A swap is refused if a tile isn't one that its picture could have in that frame, as when I give other pictures. Its old crop would stretch the picture, or hide a broken limit.

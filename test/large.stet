@@ -67,6 +67,10 @@ fn main() -> u8 {
   var mixed = copy dots
   for i, edit picture in mixed { picture.max_crop_percent = 1 + i % 100 }
 
+  // Any of these may lie on the fold, and no limit stops a cut from moving to give it its fifth.
+  free =
+    photos(100_000).map(photo => Picture { ..photo, max_crop_percent: 100, placing: :may_cross })
+
   book = Frame { ..poster, fold: 14_000 }
   results = [
     passes("12 photos", photos(12), poster, 20_000, 900_000),
@@ -88,6 +92,13 @@ fn main() -> u8 {
     passes(
       "100,000 photos on the widest spread",
       placed(photos(100_000)),
+      Frame { ..widest, fold: 1 << 30 },
+      100,
+      500_000,
+    ),
+    passes(
+      "100,000 photos that may all cross",
+      free,
       Frame { ..widest, fold: 1 << 30 },
       100,
       500_000,
