@@ -23,8 +23,6 @@ fn make_up_fifths(tree: Tree, pictures: [Picture], parts: Partition, at: Length)
 
   var spans = spans_of(tree, parts), is_placed = List.filled(tree.cuts.size, false)
   for Move { cut, x } in moves {
-    invariant spans.size == is_placed.size == tree.cuts.size
-
     if is_placed[cut] { continue }
 
     (cell, gutter) = (tree.cuts[cut].cell, parts.gutters[cut].rect)

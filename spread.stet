@@ -24,6 +24,8 @@ fn cut_spread(tree: Tree, pictures: [Picture], frame: Frame, at: Int) -> Partiti
 
   placings = placings_of(pictures)
   parts = try cut_by_shapes(tree, pictures, placings, frame)
+
+  // A tree of two pages that fits needs no move, and so is never turned down.
   proof pages_keep_out_of_fold(parts, tree, pictures, at)
   if keeps_out_of_fold(parts, tree, placings, at) { return parts }
 

@@ -125,6 +125,8 @@ pub fn Tree.facing(left: [Cut], right: [Cut], is_left: [Bool]) -> Tree {
   var cell_of = List<Size>(), on_left = 0
   for i, goes_left in is_left {
     invariant cell_of.size == i and on_left == is_left[..i].count_of(true)
+
+    // Each picture so far has a cell on its own page.
     invariant every j, cell in cell_of {
       cell < is_left.size and is_left[j] == (cell == 0 or cell > right.size + 1)
     }

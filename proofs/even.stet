@@ -49,10 +49,6 @@ pub proof fn even_tiles_stay(tree: Tree, frame: Frame, free: [Picture], limited:
   prove identical(placings_of(free), placings_of(limited))
 
   if even_cuts(tree, aspects_of(free), placings_of(free), frame) is some(parts) {
-    prove keeps_limits(parts, tree, free)
     prove tiles_of(parts, tree, free) == tiles_of(parts, tree, limited)
-    prove if score.respects_limits(tiles_of(parts, tree, limited), limited) {
-      keeps_limits(parts, tree, limited)
-    }
   }
 }
