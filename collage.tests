@@ -38,3 +38,38 @@ test "two pictures that may be cropped freely are offered both side by side and 
   :acceptable(layouts) = arrange([free, free], page, seed: 1, budget: 50) else panic("no limits")
   expect layouts.map(layout => layout.gutters[0].direction) == [:vertical, :horizontal]
 }
+
+// README.md's example.
+const five: List<Picture> = [
+  Picture { width: 6000, height: 4000, importance: 4 },
+  Picture { width: 2, height: 3, max_crop_percent: 5 },
+  Picture { width: 1, height: 1 },
+  Picture { width: 16, height: 9 },
+  Picture { width: 4, height: 3 },
+]
+
+fn offered(pictures: [Picture], count: Count = 5) -> List<Layout> {
+  :acceptable(layouts) = arrange(pictures, page, 1, 20_000, count) else panic("acceptable")
+  layouts
+}
+
+test "five photos get five layouts, and a count of 1 gives just the first" {
+  layouts = offered(five)
+  expect layouts.map(layout => layout.score) == [891_580, 868_017, 865_791, 862_509, 849_246]
+  expect offered(five, count: 1) == layouts[..1]
+}
+
+// This leaves out the crops, whose `kept` and `whole` are in each picture's own numbers.
+fn without_crops(layouts: [Layout]) -> List<(List<Rect>, List<Gutter>, Int)> {
+  layouts.map(layout => (layout.tiles.map(tile => tile.rect), layout.gutters, layout.score))
+}
+
+test "a search goes by the ratios of a picture's sides, and of the importances" {
+  expected = without_crops(offered(five))
+  var reduced = copy five
+  reduced[0] = Picture { ..five[0], width: 3, height: 2 }
+  expect without_crops(offered(reduced)) == expected
+
+  tenfold = five.map(picture => Picture { ..picture, importance: 10 * picture.importance })
+  expect without_crops(offered(tenfold)) == expected
+}

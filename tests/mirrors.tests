@@ -49,7 +49,7 @@ test "a spread isn't offered once from each side" {
   expect_no_mirror_images(layouts, frame)
 }
 
-test "a stack isn't offered again upside down" {
+test "a stack is offered again in another order, but not upside down" {
   pictures = [
     Picture { width: 3, height: 2, importance: 2 },
     Picture { width: 16, height: 9, max_crop_percent: 0 },
@@ -60,6 +60,8 @@ test "a stack isn't offered again upside down" {
   :acceptable(layouts) = arrange(pictures, frame, 1, 20_000) else panic("acceptable")
   stacks = layouts.map(layout => layout.tiles.map(tile => (tile.rect.y, tile.rect.height)))
   expect stacks[0] == [(773, 427), (315, 450), (0, 307)] and layouts[0].score == 507_703
+  expect layouts.map(layout => layout.score) == [507_703, 505_057, 501_904]
+  expect stacks[2] == [(458, 436), (0, 450), (902, 298)]
   expect not stacks.has([(0, 436), (444, 450), (902, 298)])
   expect_no_mirror_images(layouts, frame)
 }

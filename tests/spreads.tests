@@ -1,6 +1,6 @@
 // Checks the layouts that a search finds for two-page spreads.
 
-import collage { Frame, Importance, Layout, Percent, Picture, Placing, Rect, arrange }
+import collage { Frame, Gutter, Importance, Layout, Percent, Picture, Placing, Rect, arrange }
 
 const spread = Frame { width: 2408, height: 800, gutter: 8, fold: 1204 }
 const left_page = Rect { x: 0, y: 0, width: 1200, height: 800 }
@@ -174,4 +174,33 @@ test "a large panorama crosses among many photos, though the budget is small for
   frame = Frame { width: 7200, height: 3600, gutter: 30, fold: 3600 }
   expect arrange(pictures, frame, seed: each(1..=3), budget: 4000) is :acceptable(layouts)
     and layouts[0].tiles[0].rect.width > 3600
+}
+
+test "two squares that meet on a fold with no gutter have one layout, and a gutter of no width" {
+  frame = Frame { width: 200, height: 100, fold: 100 }
+  outcome = arrange([photo(1, 1, :right_page), photo(1, 1)], frame, seed: 1, budget: 20_000)
+  :acceptable([only]) = outcome else panic("one acceptable layout")
+  expect only.score == 1_000_000 and rects(only).map(rect => rect.x) == [100, 0]
+  expect only.gutters
+    == [Gutter { direction: :vertical, rect: Rect { x: 100, y: 0, width: 0, height: 100 } }]
+}
+
+test "a lone square that may cross fills the spread, though it's overcropped there" {
+  closest = closest_layout([photo(1, 1, :may_cross)])
+  expect rects(closest) == [Rect { x: 0, y: 0, width: 2408, height: 800 }]
+  expect closest.tiles[0].crop.trim is :top_and_bottom and closest.score == -467_774
+}
+
+// This is one of README.md's known limits, and not a rule.
+test "raising a limit loses a layout in which a second cut would have to move for a fifth" {
+  var pictures = [photo(4, 3, :may_cross), photo(1, 1, limit: 10), photo(3, 2), photo(3, 2)]
+  strict = best_layout(pictures, tall_spread)
+  expect sizes(strict) == [(1500, 902), (892, 902), (1196, 690), (1196, 690)]
+  expect strict.score == 801_333
+
+  pictures[1].max_crop_percent = 20
+  loose = best_layout(pictures, tall_spread)
+  column = rects(loose)[1..]
+  expect sizes(loose)[0] == (1815, 1600) and loose.score == 361_166
+  expect column.all(rect => rect.x == column[0].x and rect.width == 2400 - 1815 - 8)
 }

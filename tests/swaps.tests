@@ -244,3 +244,38 @@ test "a refusal says why" {
   expect "{SwapProblem.wrong_frame}" == "the layout was made for another width, height or gutter"
   expect "{SwapProblem.against_placing(0)}" == "picture 0 would lie where its placing doesn't allow"
 }
+
+const uneven_spread = Frame { ..wide, fold: 1604 }
+
+const square_and_panorama: List<Picture> = [
+  Picture { width: 1, height: 1 },
+  Picture { width: 2, height: 1 },
+]
+
+test "a swap turns an overcropped grid into the layout that a search finds" {
+  grid = overcropped(arrange(square_and_panorama, uneven_spread, seed: 1, budget: 0))
+  expect grid.tiles.map(tile => (tile.rect.x, tile.rect.width)) == [(0, 1600), (1608, 800)]
+  expect grid.score == -600_000
+
+  after = acceptable(swap_pictures(grid, square_and_panorama, uneven_spread, 0, 1))
+  expect after.tiles.all(tile => tile.crop.trim is :nothing) and after.score == 888_889
+  expect after == best_layout(square_and_panorama, uneven_spread)
+}
+
+test "the same position twice scores a layout by the importances that the swap is given" {
+  best = best_layout(square_and_panorama, uneven_spread)
+  var pictures = copy square_and_panorama
+  pictures[1].importance = 2
+  after = acceptable(swap_pictures(best, pictures, uneven_spread, 1, 1))
+  expect after.tiles == best.tiles and after.score == 1_000_000
+}
+
+test "a swap goes by the fold that it's given, and not by the one that the search had" {
+  pictures = placed(pair, [:left_page, :right_page])
+  best = best_layout(pictures, spread)
+  expect swap_pictures(best, pictures, spread, 0, 1) fails :against_placing(0)
+  expect acceptable(swap_pictures(best, pictures, wide, 0, 1)).score == 817_795
+
+  shifted = Frame { ..spread, fold: 1205 }
+  expect swap_pictures(best, pictures, shifted, 0, 1) fails :mismatched_tile(1)
+}
