@@ -1,7 +1,6 @@
 // Checks the cuts that move to give a crossing picture its fifth.
 
 import random { Rng }
-import ./layout { Layout, lay_out }
 import ./partition { Direction }
 import ./picture { Percent }
 import ./tree { Cut, Tree, between_pages }
