@@ -2,10 +2,8 @@ import random { Rng }
 import ./layout { Layout, lay_out }
 import ./partition { Frame }
 import ./picture { Percent, Picture }
-import ./tests/helpers { is_within_limit }
+import ./tests/helpers { crosser, is_within_limit, spread }
 import ./tree { Tree, between_pages }
-
-const spread = Frame { width: 2408, height: 800, gutter: 8, fold: 1204 }
 
 // Picture 0 runs the whole width, and 1 and 2 face each other below it.
 fn band_over_pages() -> Tree {
@@ -23,13 +21,9 @@ fn column_and_band_over_pages() -> Tree {
   Tree(cuts, [3, 0, 1, 2])
 }
 
-fn photo(width: Int, height: Int, max_crop_percent: Percent = 100) -> Picture {
-  Picture { width, height, max_crop_percent, placing: :may_cross }
-}
-
 // Returns a picture that's within a fifth or so of that size, each way.
 fn about(width: Int, height: Int, edit rng: Rng) -> Picture {
-  photo(rng.between(width * 8 / 10, width * 12 / 10), height)
+  crosser(rng.between(width * 8 / 10, width * 12 / 10), height, 100)
 }
 
 fn worst_loss(layout: Layout) -> F64 { layout.tiles.map(tile => tile.crop.lost()).max() else 0.0 }
@@ -78,13 +72,18 @@ fn least_loss_with_column(pictures: [Picture]) -> F64 {
 test "bands share evenly what two facing pictures leave them, though those lose more" {
   stacked = Cut { cell: 0, direction: :horizontal }
   tree = Tree([stacked, Cut { ..stacked, cell: 1 }, Cut { ..between_pages, cell: 1 }], [0, 1, 3, 2])
-  pictures = [photo(2408, 1050), photo(1200, 800), photo(1200, 1250), photo(2408, 2100)]
+  pictures = [
+    crosser(2408, 1050, 100),
+    crosser(1200, 800, 100),
+    crosser(1200, 1250, 100),
+    crosser(2408, 2100, 100),
+  ]
   layout = lay_out(tree, pictures, Frame { ..spread, height: 4016 }) else panic("it fits")
   expect layout.tiles.map(tile => tile.rect.height) == [1000, 1000, 1000, 2000]
 }
 
 test "one page's cuts aren't tied to the other's where nothing crosses" {
-  pictures = List.filled(4, photo(1200, 396))
+  pictures = List.filled(4, crosser(1200, 396, 100))
   on_spine = each(true, false)
   across = Cut { ..between_pages, on_spine }
   tree =
@@ -158,10 +157,10 @@ test "a column's cut keeps the limits if some pixels would keep them a point str
 test "where one of a page's pictures stops at its limit, the band shares the rest with the other" {
   cuts = band_over_pages().cuts + [Cut { cell: 1, direction: :vertical }]
   pictures = [
-    photo(2408, 440),
-    photo(596, 440, 2),
-    photo(1200, 440),
-    photo(596, 440, each(20, 100)),
+    crosser(2408, 440, 100),
+    crosser(596, 440, 2),
+    crosser(1200, 440, 100),
+    crosser(596, 440, each(20, 100)),
   ]
   layout = lay_out(Tree(cuts, [0, 1, 2, 3]), pictures, spread) else panic("it fits")
   losses = layout.tiles.map(tile => tile.crop.lost())
@@ -170,7 +169,7 @@ test "where one of a page's pictures stops at its limit, the band shares the res
 
 test "a band is cut to suit a picture that may not be cropped" {
   cuts = band_over_pages().cuts + [Cut { cell: 1, direction: :vertical }]
-  pictures = [photo(6, 1), photo(16, 9, 0), photo(3, 1), photo(4, 3)]
+  pictures = [crosser(6, 1, 100), crosser(16, 9, 0), crosser(3, 1, 100), crosser(4, 3, 100)]
   frame = Frame { ..spread, height: each(780..820) }
   expect lay_out(Tree(cuts, [0, 1, 2, 3]), pictures, frame) is some(layout) and layout.score >= 0
 }

@@ -1,5 +1,4 @@
-const square = Picture { width: 1, height: 1 }
-const page = Frame { width: 1200, height: 800, gutter: 8 }
+import ./tests/helpers { five, page, square }
 
 test "no pictures are refused" {
   expect arrange([], page, seed: 1, budget: 10) fails :no_pictures
@@ -38,15 +37,6 @@ test "two pictures that may be cropped freely are offered both side by side and 
   :acceptable(layouts) = arrange([free, free], page, seed: 1, budget: 50) else panic("no limits")
   expect layouts.map(layout => layout.gutters[0].direction) == [:vertical, :horizontal]
 }
-
-// README.md's example.
-const five: List<Picture> = [
-  Picture { width: 6000, height: 4000, importance: 4 },
-  Picture { width: 2, height: 3, max_crop_percent: 5 },
-  Picture { width: 1, height: 1 },
-  Picture { width: 16, height: 9 },
-  Picture { width: 4, height: 3 },
-]
 
 fn offered(pictures: [Picture], count: Count = 5) -> List<Layout> {
   :acceptable(layouts) = arrange(pictures, page, 1, 20_000, count) else panic("acceptable")

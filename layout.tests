@@ -1,10 +1,8 @@
 import random { Rng }
 import ./partition { Direction }
 import ./picture { Percent }
-import ./tests/helpers { is_within_limit }
+import ./tests/helpers { is_within_limit, square }
 import ./tree { Cut }
-
-const square = Picture { width: 1, height: 1 }
 
 // Picture 2 is on the left, and picture 0 is above picture 1 on the right.
 fn three_pictures() -> Tree {

@@ -1,6 +1,5 @@
 import ./partition { Rect }
-
-const square = Picture { width: 1, height: 1 }
+import ./tests/helpers { square }
 
 // The score doesn't depend on where the tiles are.
 fn score_at(pictures: [Picture], sizes: [(Int, Int)]) -> Int {

@@ -3,10 +3,8 @@ import ./collage { arrange }
 import ./likeness { are_alike }
 import ./partition { Direction }
 import ./picture { Placing }
+import ./tests/helpers { page, photos_in_turn, random_shape, square }
 import ./tree { Cut, Tree }
-
-const square = Picture { width: 1, height: 1 }
-const page = Frame { width: 1200, height: 800, gutter: 8 }
 
 fn searched(pictures: [Picture], frame: Frame, steps: Int, seed: Int) -> Search {
   var search = Search(pictures, frame, seed, 3)
@@ -68,10 +66,9 @@ fn best_score_of_all_trees(pictures: [Picture], frame: Frame) -> Int {
 
 fn photos(count: Int, seed: Int) -> List<Picture> {
   var rng = random.new(seed)
-  shapes = [(3, 2), (2, 3), (4, 3), (3, 4), (1, 1), (16, 9), (3, 1)]
   var pictures = List<Picture>()
   for _ in 0..count {
-    (width, height) = shapes[rng.below(shapes.size)]
+    (width, height) = random_shape(edit rng)
     pictures.push(Picture { width, height, importance: rng.between(1, 4) })
   }
 
@@ -151,18 +148,15 @@ test "asking for five layouts gives five, where asking for ten shows that the se
 }
 
 test "twelve photos get five layouts, from a search that never keeps more than ten" {
-  six = [(3, 2), (2, 3), (4, 3), (3, 4), (1, 1), (16, 9)].map(((width, height)) => {
-    Picture { width, height }
-  })
-
-  var search = Search(six + six, page, 1, 5), most_kept = 0
+  pictures = photos_in_turn(12)
+  var search = Search(pictures, page, 1, 5), most_kept = 0
   for _ in 0..20_000 {
     search.step()
     most_kept = max(most_kept, search.shortlist.layouts.size)
   }
 
   expect most_kept == 10
-  expect arrange(six + six, page, 1, 20_000) is :acceptable(layouts) and layouts.size == 5
+  expect arrange(pictures, page, 1, 20_000) is :acceptable(layouts) and layouts.size == 5
 }
 
 // The bits of `spines` put each vertical cut on the spine or not.

@@ -1,6 +1,5 @@
 import ./layout { lay_out }
-
-const square = Picture { width: 1, height: 1 }
+import ./tests/helpers { square }
 
 test "a frame has room for a pixel and a gutter per picture, less the last gutter" {
   expect capacity(Frame { width: 7, height: 5 }) == 35

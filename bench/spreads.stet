@@ -1,14 +1,14 @@
 // Prints how many times as long a spread takes as the same call without its fold, for README.md.
 import collage { Budget, Frame, Picture, Placing }
+import ../tests/shapes { photo_shapes }
 
 type Limits = equal | mixed
 type Crossers = nobody | first | quarter | everybody
 
 fn photos(count: Size, limits: Limits, crossers: Crossers) -> List<Picture> {
-  shapes = [(3, 2), (2, 3), (4, 3), (3, 4), (1, 1), (16, 9)]
   List.filled_by(count, i => Picture {
-    width: shapes[i % 6].0,
-    height: shapes[i % 6].1,
+    width: photo_shapes[i % 6].0,
+    height: photo_shapes[i % 6].1,
     importance: 1 + i % 4,
     max_crop_percent: if limits is :equal { 20 } else { 5 + i % 50 * 17 % 50 },
     placing: match crossers {

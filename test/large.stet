@@ -1,12 +1,12 @@
 // Runs large and awkward inputs through the built package, and prints how long each takes.
 import collage { Frame, Picture, Placing }
 import random
+import ../tests/shapes { photo_shapes }
 
 fn photos(count: Size) -> List<Picture> {
-  shapes = [(3, 2), (2, 3), (4, 3), (3, 4), (1, 1), (16, 9)]
   var rng = random.new(count), pictures = List<Picture>()
   for _ in 0..count {
-    (width, height) = shapes[rng.below(shapes.size)]
+    (width, height) = photo_shapes[rng.below(photo_shapes.size)]
     pictures.push(Picture { width, height, importance: rng.between(1, 4) })
   }
 

@@ -3,7 +3,7 @@
 
 import collage { Frame, Picture, Placing, Rect, arrange }
 import random
-import ./helpers { is_clear_of_the_fold, is_within_limit }
+import ./helpers { is_clear_of_the_fold, is_within_limit, random_shape }
 
 // True if some straight cuts give each picture a tile within its limit.
 fn can_keep_limits(pictures: [Picture], width: Int, height: Int, gutter: Int) -> Bool {
@@ -137,15 +137,13 @@ test "two pictures get an acceptable spread just when some cut keeps their limit
   }
 }
 
-const shapes = [(3, 2), (2, 3), (4, 3), (3, 4), (1, 1), (16, 9), (3, 1)]
-
 // A cut doesn't foresee how the next one will round, so this allows two points more than needed.
 test "three photos keep their limits wherever some cuts would keep stricter ones" {
   var rng = random.new(each(0..4)), possible = 0
   for _ in 0..10 {
     var strict = List<Picture>()
     for _ in 0..3 {
-      (width, height) = shapes[rng.below(shapes.size)]
+      (width, height) = random_shape(edit rng)
       strict.push(Picture { width, height, max_crop_percent: rng.below(30) })
     }
 
@@ -177,7 +175,7 @@ test "with one that may not be cropped, three photos keep their limits just when
   for _ in 0..20 {
     var pictures = List<Picture>()
     for i in 0..3 {
-      (width, height) = shapes[rng.below(shapes.size)]
+      (width, height) = random_shape(edit rng)
       scale = rng.between(1, 500)
       max_crop_percent = if i == 0 or rng.chance(0.2) { 0 } else { rng.between(1, 100) }
       pictures.push(Picture { width: scale * width, height: scale * height, max_crop_percent })

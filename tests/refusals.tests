@@ -1,8 +1,8 @@
 // Checks which spreads are refused, and why.
 
 import collage { Frame, Picture, Placing, Problem, Rect, arrange }
+import ./helpers { spread }
 
-const spread = Frame { width: 2408, height: 800, gutter: 8, fold: 1204 }
 const panorama = Picture { width: 3, height: 1, placing: :may_cross }
 
 fn squares(count: Size, placing: Placing = :either_page) -> List<Picture> {

@@ -1,7 +1,7 @@
 // Checks the rules from a caller's side, by painting pixels and with none of the package's helpers.
 
 import collage { Frame, Layout, Outcome, Picture, Rect, arrange, swap_pictures }
-import ./helpers { is_clear_of_the_fold, is_within_limit }
+import ./helpers { is_clear_of_the_fold, is_within_limit, page }
 
 type Side = Int where 1 <= it <= 40
 type Small = Int where 1 <= it <= 5
@@ -281,8 +281,6 @@ test "numbers of any size can be swapped, and swapped back" (
     _ = checked_swap(layout, pictures, frame, a % pictures.size, b % pictures.size)
   }
 }
-
-const page = Frame { width: 1200, height: 800, gutter: 8 }
 
 // The first is the most important.
 fn holiday_photos(max_crop_percent: collage.Percent) -> List<Picture> {

@@ -1,39 +1,18 @@
 // Checks the layouts that a search finds for two-page spreads.
 
-import collage { Frame, Gutter, Importance, Layout, Percent, Picture, Placing, Rect, arrange }
+import collage { Frame, Gutter, Layout, Picture, Placing, Rect, arrange }
+import ./helpers { best_layout, photo, photos_in_turn, rects, sizes, spread }
 
-const spread = Frame { width: 2408, height: 800, gutter: 8, fold: 1204 }
 const left_page = Rect { x: 0, y: 0, width: 1200, height: 800 }
 const right_page = Rect { x: 1208, y: 0, width: 1200, height: 800 }
 
-fn photo(
-  width: Int,
-  height: Int,
-  placing: Placing = :either_page,
-  importance: Importance = 1,
-  limit: Percent = 20,
-) -> Picture {
-  Picture { width, height, importance, max_crop_percent: limit, placing }
-}
-
-fn best_layout(pictures: [Picture], frame: Frame = spread, seed: Int = 1) -> Layout {
-  :acceptable(layouts) = arrange(pictures, frame, seed, 20_000) else panic("the limits can be kept")
-  layouts[0]
-}
-
-fn closest_layout(pictures: [Picture], frame: Frame = spread) -> Layout {
+fn closest_layout(pictures: [Picture], frame: Frame) -> Layout {
   :overcropped(closest) = arrange(pictures, frame, 1, 20_000) else panic("the limits can't be kept")
   closest
 }
 
-fn rects(layout: Layout) -> List<Rect> { layout.tiles.map(tile => tile.rect) }
-
-fn sizes(layout: Layout) -> List<(Int, Int)> {
-  rects(layout).map(rect => (rect.width, rect.height))
-}
-
 test "two photos each fill a page" {
-  best = best_layout([photo(16, 9, :left_page), photo(4, 3)])
+  best = best_layout([photo(16, 9, :left_page), photo(4, 3)], spread)
   expect rects(best) == [left_page, right_page] and best.score == 817_795
   expect best.gutters.map(gutter => gutter.rect) == [Rect { x: 1200, y: 0, width: 8, height: 800 }]
 }
@@ -45,7 +24,7 @@ test "an odd gutter has its extra pixel to the right of the fold" {
 }
 
 test "a crop limit gives way before the fold does" {
-  closest = closest_layout([photo(16, 9, :left_page, limit: 10), photo(4, 3)])
+  closest = closest_layout([photo(16, 9, :left_page, limit: 10), photo(4, 3)], spread)
   expect rects(closest) == [left_page, right_page] and closest.score == -56_250
 }
 
@@ -56,18 +35,18 @@ test "without a fold, two photos share the frame though both name the left page"
 }
 
 test "an important photo gets the page that it names to itself" {
-  best = best_layout([photo(3, 2, :right_page, importance: 2), photo(3, 4), photo(2, 3)])
+  best = best_layout([photo(3, 2, :right_page, importance: 2), photo(3, 4), photo(2, 3)], spread)
   expect rects(best)[0] == right_page and sizes(best)[1..] == [(631, 800), (561, 800)]
   expect best.score == 958_988
 }
 
 test "a panorama that may not cross is overcropped on its page" {
-  closest = closest_layout([photo(2, 1, importance: 2), photo(1, 1, :left_page)])
+  closest = closest_layout([photo(2, 1, importance: 2), photo(1, 1, :left_page)], spread)
   expect rects(closest) == [right_page, left_page] and closest.score == -183_333
 }
 
 test "a panorama that may cross runs over the fold, beside a square" {
-  best = best_layout([photo(2, 1, :may_cross, importance: 2), photo(1, 1, :left_page)])
+  best = best_layout([photo(2, 1, :may_cross, importance: 2), photo(1, 1, :left_page)], spread)
   expect rects(best) == [
     Rect { x: 808, y: 0, width: 1600, height: 800 },
     Rect { x: 0, y: 0, width: 800, height: 800 },
@@ -79,7 +58,7 @@ test "a photo that would cross by a sliver is widened to its fifth" {
   pictures = [photo(16, 9, :may_cross), photo(5, 4)]
   expect sizes(best_layout(pictures, Frame { ..spread, fold: none }))[0] == (1409, 800)
 
-  best = best_layout(pictures)
+  best = best_layout(pictures, spread)
   expect sizes(best) == [(1505, 800), (895, 800)] and best.score == 831_672
 }
 
@@ -116,7 +95,8 @@ test "a photo gets its fifth in a band, whether or not its neighbor's limit is r
 
 test "four photos face each other beside a panorama that runs the whole width" {
   others = [photo(3, 2), photo(3, 2), photo(16, 9), photo(4, 3)]
-  best = best_layout([photo(6, 1, :may_cross, importance: 4)] + others[..], seed: each(1..=5))
+  best =
+    best_layout([photo(6, 1, :may_cross, importance: 4)] + others[..], spread, seed: each(1..=5))
   row = rects(best)[1..]
   expect rects(best)[0].width == 2408 and best.score >= 950_000
   expect row.all(rect => rect.y == row[0].y and rect.height == row[0].height)
@@ -144,7 +124,7 @@ test "two pictures cross in one layout, and two more face each other" {
     made_for(1200, 284, :either_page),
   ]
 
-  expect best_layout(pictures, seed: each(1..=5)).score == 1_000_000
+  expect best_layout(pictures, spread, seed: each(1..=5)).score == 1_000_000
 }
 
 test "a portrait stands beside a crossing picture and the two that face each other" {
@@ -155,12 +135,11 @@ test "a portrait stands beside a crossing picture and the two that face each oth
     made_for(1200, 392, :either_page),
   ]
 
-  expect best_layout(pictures, seed: each(1..=5)).score == 1_000_000
+  expect best_layout(pictures, spread, seed: each(1..=5)).score == 1_000_000
 }
 
 test "twelve photos are divided between the pages far better than by hand" {
-  six = [photo(3, 2), photo(2, 3), photo(4, 3), photo(3, 4), photo(1, 1), photo(16, 9)]
-  var pictures = six[..] + six
+  var pictures = photos_in_turn(12)
   pictures[0].importance = 4
   frame = Frame { width: 7200, height: 3600, gutter: 30, fold: 3600 }
   expect arrange(pictures, frame, seed: each(1..=5), budget: 20_000) is :acceptable(layouts)
@@ -169,8 +148,7 @@ test "twelve photos are divided between the pages far better than by hand" {
 }
 
 test "a large panorama crosses among many photos, though the budget is small for them" {
-  six = [photo(3, 2), photo(2, 3), photo(4, 3), photo(3, 4), photo(1, 1), photo(16, 9)]
-  pictures = [photo(6, 1, :may_cross, importance: 30)] + List.filled_by(60, i => six[i % 6])
+  pictures = [photo(6, 1, :may_cross, importance: 30)] + photos_in_turn(60)
   frame = Frame { width: 7200, height: 3600, gutter: 30, fold: 3600 }
   expect arrange(pictures, frame, seed: each(1..=3), budget: 4000) is :acceptable(layouts)
     and layouts[0].tiles[0].rect.width > 3600
@@ -186,7 +164,7 @@ test "two squares that meet on a fold with no gutter have one layout, and a gutt
 }
 
 test "a lone square that may cross fills the spread, though it's overcropped there" {
-  closest = closest_layout([photo(1, 1, :may_cross)])
+  closest = closest_layout([photo(1, 1, :may_cross)], spread)
   expect rects(closest) == [Rect { x: 0, y: 0, width: 2408, height: 800 }]
   expect closest.tiles[0].crop.trim is :top_and_bottom and closest.score == -467_774
 }

@@ -1,25 +1,11 @@
 // Checks what comes of swapping two pictures, and which swaps are refused.
 
 import collage { Frame, Layout, Outcome, Picture, Rect, SwapProblem, arrange, swap_pictures }
+import ./helpers { best_layout, five, page, sizes, spread }
 
-const page = Frame { width: 1200, height: 800, gutter: 8 }
-const wide = Frame { width: 2408, height: 800, gutter: 8 }
-const spread = Frame { ..wide, fold: 1204 }
+const wide = Frame { ..spread, fold: none }
 
 const pair: List<Picture> = [Picture { width: 16, height: 9 }, Picture { width: 4, height: 3 }]
-
-const five: List<Picture> = [
-  Picture { width: 6000, height: 4000, importance: 4 },
-  Picture { width: 2, height: 3, max_crop_percent: 5 },
-  Picture { width: 1, height: 1 },
-  Picture { width: 16, height: 9 },
-  Picture { width: 4, height: 3 },
-]
-
-fn best_layout(pictures: [Picture], frame: Frame) -> Layout {
-  :acceptable(layouts) = arrange(pictures, frame, 1, 20_000) else panic("the limits can be kept")
-  layouts[0]
-}
 
 fn acceptable(outcome: Outcome) -> Layout {
   :acceptable([only]) = outcome else panic("one acceptable layout")
@@ -29,10 +15,6 @@ fn acceptable(outcome: Outcome) -> Layout {
 fn overcropped(outcome: Outcome) -> Layout {
   :overcropped(only) = outcome else panic("an overcropped layout")
   only
-}
-
-fn sizes(layout: Layout) -> List<(Int, Int)> {
-  layout.tiles.map(tile => (tile.rect.width, tile.rect.height))
 }
 
 // True if the crop takes exactly `lost / of` of the picture from those edges.
