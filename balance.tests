@@ -2,7 +2,7 @@ import random { Rng }
 import ./layout { Layout, lay_out }
 import ./partition { Frame }
 import ./picture { Percent, Picture }
-import ./tests/helpers { crosser, is_within_limit, spread }
+import ./tests/helpers { crosser, is_within_limit, least_limit, spread }
 import ./tree { Tree, between_pages }
 
 // Picture 0 runs the whole width, and 1 and 2 face each other below it.
@@ -179,8 +179,7 @@ test "limits that a spread's even layout keeps leave its tiles alone" (seed: Int
   free = [(1900, 400), (700, 400), (1200, 400), (500, 800)].map(((w, h)) => about(w, h, edit rng))
   even = lay_out(column_and_band_over_pages(), free, spread) else panic("it fits")
   pictures = List.filled_by(free.size, i => {
-    crop = even.tiles[i].crop
-    needed = (100 * (crop.whole - crop.kept)).ceil_div(crop.whole)
+    needed = least_limit(even.tiles[i])
     Picture { ..free[i], max_crop_percent: if rng.chance(0.5) { needed } else { 100 } }
   })
 

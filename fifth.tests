@@ -1,10 +1,8 @@
 // Checks the cuts that move to give a crossing picture its fifth.
 
-import random { Rng }
-import ./partition { Direction }
-import ./picture { Percent }
-import ./tests/helpers { crosser }
-import ./tree { Cut, Tree, between_pages }
+import random
+import ./tests/helpers { crosser, least_limit }
+import ./tree { random_cuts }
 
 // Round numbers and no gutter make its fifths easy to work out.
 const round_spread = Frame { width: 2000, height: 1000, fold: 1000 }
@@ -71,18 +69,9 @@ fn moved_right(layout: Layout, distance: Int) -> List<Tile> {
   layout.tiles.map(tile => Tile { ..tile, rect: Rect { ..tile.rect, x: tile.rect.x + distance } })
 }
 
-fn random_cuts(edit rng: Rng) -> List<Cut> {
-  var cuts = List<Cut>()
-  for k in 0..rng.below(6) {
-    cuts.push(Cut { cell: rng.below(k + 1), direction: Direction.all[rng.below(2)] })
-  }
-
-  cuts
-}
-
 test "the pictures beyond a cut that moves are cut just as a frame of their own" (seed: Int) {
   var rng = random.new(seed), pictures = List<Picture>()
-  cuts = random_cuts(edit rng)
+  cuts = random_cuts(5, edit rng)
   for _ in 0..=cuts.size {
     limit = if rng.chance(0.3) { rng.between(5, 50) } else { 100 }
     pictures.push(crosser(rng.between(1, 3), rng.between(2, 4), limit))
@@ -105,13 +94,9 @@ test "the pictures beyond a cut that moves are cut just as a frame of their own"
   }
 }
 
-fn least_limit(tile: Tile) -> Percent {
-  (100 * (tile.crop.whole - tile.crop.kept)).ceil_div(tile.crop.whole)
-}
-
 test "limits that even cropping keeps before and after a move leave its tiles alone" (seed: Int) {
   var rng = random.new(seed), free = List<Picture>()
-  cuts = random_cuts(edit rng)
+  cuts = random_cuts(5, edit rng)
   for _ in 0..=cuts.size {
     free.push(crosser(rng.between(2, 4), rng.between(2, 4), 100))
   }

@@ -1,13 +1,8 @@
 import random { Rng }
 import ./partition { Direction }
 import ./picture { Percent }
-import ./tests/helpers { is_within_limit, square }
-import ./tree { Cut }
-
-// Picture 2 is on the left, and picture 0 is above picture 1 on the right.
-fn three_pictures() -> Tree {
-  Tree([Cut { cell: 0, direction: :vertical }, Cut { cell: 1, direction: :horizontal }], [2, 0, 1])
-}
+import ./tests/helpers { is_within_limit, least_limit, square }
+import ./tree { Cut, random_cuts, three_pictures }
 
 test "a frame of the tree's natural shape crops nothing" {
   pictures = [square, square, Picture { width: 2, height: 1 }]
@@ -234,9 +229,7 @@ test "limits that an even layout keeps leave its tiles alone" (seed: Int) {
 
   even = lay_out(tree, free, by_hand.frame) else panic("the tree fits")
   limited = List.filled_by(free.size, i => {
-    crop = even.tiles[i].crop
-    needed = (100 * (crop.whole - crop.kept)).ceil_div(crop.whole)
-    Picture { ..free[i], max_crop_percent: limit_from(needed, edit rng) }
+    Picture { ..free[i], max_crop_percent: limit_from(least_limit(even.tiles[i]), edit rng) }
   })
 
   expect lay_out(tree, limited, by_hand.frame) == even
@@ -244,11 +237,8 @@ test "limits that an even layout keeps leave its tiles alone" (seed: Int) {
 
 // Returns up to 8 photos with limits of all kinds, in a random tree.
 fn random_page(edit rng: Rng) -> (Tree, List<Picture>) {
-  var cuts = List<Cut>(), pictures = List<Picture>()
-  for k in 0..rng.below(8) {
-    cuts.push(Cut { cell: rng.below(k + 1), direction: Direction.all[rng.below(2)] })
-  }
-
+  cuts = random_cuts(7, edit rng)
+  var pictures = List<Picture>()
   limits: List<Percent> = if rng.chance(0.3) { [20] } else { [0, 5, 20, 50, 100] }
   for _ in 0..=cuts.size {
     max_crop_percent = limits[rng.below(limits.size)]

@@ -1,6 +1,18 @@
+import random { Rng }
+
 // Picture 2 is on the left, and picture 0 is above picture 1 on the right.
-fn three_pictures() -> Tree {
+pub fn three_pictures() -> Tree {
   Tree([Cut { cell: 0, direction: :vertical }, Cut { cell: 1, direction: :horizontal }], [2, 0, 1])
+}
+
+// Returns from none to `most` cuts, each of any cell and in either direction.
+pub fn random_cuts(most: Size, edit rng: Rng) -> List<Cut> {
+  var cuts = List<Cut>()
+  for k in 0..rng.below(most + 1) {
+    cuts.push(Cut { cell: rng.below(k + 1), direction: Direction.all[rng.below(2)] })
+  }
+
+  cuts
 }
 
 test "a tree knows each picture's cell" { expect three_pictures().cell_of == [1, 2, 0] }

@@ -1,6 +1,6 @@
 // Helpers for tests, which only use what a caller can.
 
-import collage { Frame, Importance, Layout, Length, Percent, Picture, Placing, Rect, arrange }
+import collage { Frame, Importance, Layout, Length, Percent, Picture, Placing, Rect, Tile, arrange }
 import random { Rng }
 import ./shapes { photo_shapes }
 
@@ -63,6 +63,22 @@ pub fn is_within_limit(picture: Picture, width: Int, height: Int) -> Bool {
   a = i128(picture.width * height)
   b = i128(picture.height * width)
   100 * min(a, b) >= i128(100 - picture.max_crop_percent) * max(a, b)
+}
+
+// Returns the lowest limit that the tile's crop keeps.
+pub fn least_limit(tile: Tile) -> Percent {
+  (100 * (tile.crop.whole - tile.crop.kept)).ceil_div(tile.crop.whole)
+}
+
+// Counts the one-pixel pictures that fit in the frame between two values of x.
+pub fn room_between(from: Int, to: Int, frame: Frame) -> Int {
+  places_along(to - from, frame.gutter) * places_along(frame.height, frame.gutter)
+}
+
+fn places_along(side: Int, gutter: Int) -> Int {
+  var places = 0
+  for _ in 0..side by 1 + gutter { places += 1 }
+  places
 }
 
 pub fn is_clear_of_the_fold(picture: Picture, rect: Rect, frame: Frame, fold: Int) -> Bool {

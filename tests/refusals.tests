@@ -1,7 +1,7 @@
 // Checks which spreads are refused, and why.
 
 import collage { Frame, Picture, Placing, Problem, Rect, arrange }
-import ./helpers { spread }
+import ./helpers { room_between, spread }
 
 const panorama = Picture { width: 3, height: 1, placing: :may_cross }
 
@@ -51,16 +51,6 @@ test "a spread's refusals say what's wrong" {
   expect "{Problem.empty_page}" == "a page would be empty"
   expect "{Problem.no_room_on_pages(4, 10)}"
     == "the pages have room for only 4 on the left and 10 on the right"
-}
-
-// Counts the one-pixel pictures that fit in a strip of the frame.
-fn room_between(from: Int, to: Int, frame: Frame) -> Int {
-  var room = 0
-  for _ in from..to by 1 + frame.gutter {
-    for _ in 0..frame.height by 1 + frame.gutter { room += 1 }
-  }
-
-  room
 }
 
 // Follows the ticket's words, and tries every way to divide the pictures.

@@ -1,7 +1,7 @@
 // Checks the rules from a caller's side, by painting pixels and with none of the package's helpers.
 
 import collage { Frame, Layout, Outcome, Picture, Rect, arrange, swap_pictures }
-import ./helpers { is_clear_of_the_fold, is_within_limit, page }
+import ./helpers { is_clear_of_the_fold, is_within_limit, page, room_between }
 
 type Side = Int where 1 <= it <= 40
 type Small = Int where 1 <= it <= 5
@@ -103,13 +103,6 @@ fn expect_honest_scores(outcome: Outcome, pictures: [Picture]) {
   }
 }
 
-// Counts the one-pixel pictures that fit along a side.
-fn places_along(side: Int, gutter: Int) -> Int {
-  var places = 0
-  for _ in 0..side by 1 + gutter { places += 1 }
-  places
-}
-
 test "small frames are covered exactly, or else have no room" (
   smalls: List<SmallPicture>,
   width: Side,
@@ -120,7 +113,7 @@ test "small frames are covered exactly, or else have no room" (
 ) {
   pictures = pictures_of(smalls)
   frame = Frame { width, height, gutter: gutter - 1 }
-  most = places_along(width, frame.gutter) * places_along(height, frame.gutter)
+  most = room_between(0, width, frame)
   if pictures.is_empty() {
     expect arrange(pictures, frame, seed, budget) fails :no_pictures
   } else if pictures.size > most {
