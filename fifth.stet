@@ -33,7 +33,7 @@ fn make_up_fifths(tree: Tree, pictures: [Picture], parts: Partition, at: Length)
       (width, height) = (try Length.of(to - from), try Length.of(gutter.height))
       frame = Frame { ..parts.frame, width, height, fold: at - from }
       side = Block.of(tree, pictures, first, cut + 1)
-      inside = try cut_by_shapes(side.tree, side.pictures, placings_of(side.pictures), frame)
+      inside = try cut_whatever_crosses(side.tree, side.pictures, placings_of(side.pictures), frame)
       if not keeps_limits(inside, side.tree, side.pictures) { return none }
 
       copy_spans(side, inside, edit spans)

@@ -41,6 +41,12 @@ test "no cut moves for a picture that may not cross, or past a limit" {
   expect laid_out([beside], [wide, Picture { ..narrow, max_crop_percent: 6 }]) is none
 }
 
+test "a tree in which nothing crosses is turned down unless its first cut is on the spine" {
+  halves = [crosser(1000, 1000), crosser(1000, 1000)]
+  expect laid_out([beside], halves) is none
+  expect widths(laid_out([between_pages], halves)) == [1000, 1000]
+}
+
 test "of the two cuts beside a picture, the later one moves" {
   (left, middle, right) = (crosser(600, 1000), crosser(480, 1000), crosser(920, 1000))
   expect widths(laid_out([beside, Cut { ..beside, cell: 1 }], [left, middle, right]))

@@ -48,8 +48,8 @@ pub spec fn Layout.is_sound(self, pictures: [Picture], frame: Frame) -> Bool {
     }
 }
 
-// Returns none if the tree's gutters would leave some picture without a pixel, or if a picture of
-// a spread would lie where it may not.
+// Returns none if the tree's gutters would leave some picture without a pixel, or if a spread's
+// fold turns the tree down.
 pub fn lay_out(tree: Tree, pictures: [Picture], frame: Frame) -> Layout? {
   require pictures.size == tree.cell_of.size
   claim if result is some(layout) { layout.is_sound(pictures, frame) }
@@ -60,14 +60,18 @@ pub fn lay_out(tree: Tree, pictures: [Picture], frame: Frame) -> Layout? {
     if keeps_limits(even, tree, pictures)
         and (frame.fold is not some(at)
           or keeps_out_of_fold(even, tree, placings_of(pictures), at)) {
-      result is some(layout) and layout.tiles == tiles_of(even, tree, pictures)
+      if frame.fold is some(fold_at) and has_pages_by_chance(even, tree, fold_at) {
+        result is none
+      } else {
+        result is some(layout) and layout.tiles == tiles_of(even, tree, pictures)
+      }
     }
   } else {
     result is none
   }
 
   parts = try if frame.fold is some(at) {
-    cut_spread(tree, pictures, frame, at)
+    cut_clear_of_fold(tree, pictures, frame, at)
   } else {
     cut_frame(tree, pictures, frame)
   }

@@ -1,9 +1,12 @@
-// Cuts a frame that has a fold.
+// Cuts a frame that has a fold, in two stages. `cut_whatever_crosses` places the cuts by the
+// pictures' shapes and limits. `cut_clear_of_fold` then looks at what lies over the fold, and keeps
+// those cuts, moves some to make up a fifth, or turns the tree down.
 
 part of layout
 
-// Returns none if the tree doesn't fit, or if a picture would lie where it may not.
-fn cut_spread(tree: Tree, pictures: [Picture], frame: Frame, at: Int) -> Partition? {
+// Returns cuts that leave every picture where its placing allows. It's none if the tree doesn't
+// fit, or if the fold turns it down.
+fn cut_clear_of_fold(tree: Tree, pictures: [Picture], frame: Frame, at: Int) -> Partition? {
   require pictures.size == tree.cell_of.size
   proved require frame.fold == at
   claim if result is some(parts) {
@@ -16,26 +19,33 @@ fn cut_spread(tree: Tree, pictures: [Picture], frame: Frame, at: Int) -> Partiti
   claim if even_cuts(tree, aspects_of(pictures), placings_of(pictures), frame) is some(even) {
     if keeps_limits(even, tree, pictures)
         and keeps_out_of_fold(even, tree, placings_of(pictures), at) {
-      result == even
+      if has_pages_by_chance(even, tree, at) { result is none } else { result == even }
     }
   } else {
     result is none
   }
 
   placings = placings_of(pictures)
-  parts = try cut_by_shapes(tree, pictures, placings, frame)
+  var parts = try cut_whatever_crosses(tree, pictures, placings, frame)
 
   // A tree of two pages that fits needs no move, and so is never turned down.
   proof pages_keep_out_of_fold(parts, tree, pictures, at)
-  if keeps_out_of_fold(parts, tree, placings, at) { return parts }
+  if not keeps_out_of_fold(parts, tree, placings, at) {
+    parts = try make_up_fifths(tree, pictures, parts, try Length.of(at))
+    if not keeps_out_of_fold(parts, tree, placings, at) { return none }
+  }
 
-  moved = try make_up_fifths(tree, pictures, parts, try Length.of(at))
-  if keeps_out_of_fold(moved, tree, placings, at) { moved } else { none }
+  if has_pages_by_chance(parts, tree, at) { none } else { parts }
 }
 
 // Puts each cut on the spine or where the pictures' shapes and limits would have it, whatever then
-// lies over the fold.
-fn cut_by_shapes(tree: Tree, pictures: [Picture], placings: [Placing], frame: Frame) -> Partition? {
+// lies over the fold. It's none if the tree doesn't fit, or if `outline_of` turns it down.
+fn cut_whatever_crosses(
+  tree: Tree,
+  pictures: [Picture],
+  placings: [Placing],
+  frame: Frame,
+) -> Partition? {
   require pictures.size == tree.cell_of.size, placings.size == pictures.size
   proved require frame.fold is not none
   claim is_cut_by(result, tree, frame)
@@ -49,34 +59,45 @@ fn cut_by_shapes(tree: Tree, pictures: [Picture], placings: [Placing], frame: Fr
   if outline.branch.cuts.is_empty() {
     cut_frame(tree, pictures, frame)
   } else {
-    cut_blocks(tree, pictures, outline, frame)
+    cut_blocks_within_limits(tree, pictures, outline, frame)
   }
 }
 
 fn placings_of(pictures: [Picture]) -> List<Placing> { pictures.map(picture => picture.placing) }
 
+// True if every picture lies where its placing allows.
 fn keeps_out_of_fold(parts: Partition, tree: Tree, placings: [Placing], at: Int) -> Bool {
   require parts.cells.size == tree.cell_of.size, placings.size == tree.cell_of.size
-  claim result
-    == ((every i, placing in placings {
-      fold.is_well_placed(parts.cells[tree.cell_of[i]], placing, parts.frame, at)
-    })
-      and (tree.cuts.first() == between_pages
-        or any rect in parts.cells { fold.has_its_fifths(rect.x, rect.width, at) }))
+  claim result == every i, placing in placings {
+    fold.is_well_placed(parts.cells[tree.cell_of[i]], placing, parts.frame, at)
+  }
 
   for i, placing in placings {
     if not fold.allows(parts.cells[tree.cell_of[i]], placing, parts.frame, at) { return false }
   }
 
-  // Other cuts may fall on the spine by chance, but then the pages weren't cut as frames of their
-  // own. The search can reach the same tiles by a tree that's cut on the spine first.
-  tree.cuts.first() == between_pages
-    or parts.cells.any(rect => fold.lies_across(rect.x, rect.width, at))
+  true
 }
 
-// Crops the pictures as evenly as the cuts on the spine allow. If that would break a limit, the
-// outline moves to suit the limits, and then each block is cut as a frame of its own.
-fn cut_blocks(tree: Tree, pictures: [Picture], outline: Outline, frame: Frame) -> Partition? {
+// True if nothing crosses, though the tree's first cut isn't on the spine. Then its pages weren't
+// cut as frames of their own. The search can reach the same tiles by a tree that's cut there first.
+fn has_pages_by_chance(parts: Partition, tree: Tree, at: Int) -> Bool {
+  claim result
+    == not (tree.cuts.first() == between_pages
+      or any rect in parts.cells { fold.has_its_fifths(rect.x, rect.width, at) })
+
+  tree.cuts.first() != between_pages
+    and not parts.cells.any(rect => fold.lies_across(rect.x, rect.width, at))
+}
+
+// Starts from `cut_blocks_evenly`. If that would break a limit, the outline moves to suit the
+// limits, and then each block is cut as a frame of its own.
+fn cut_blocks_within_limits(
+  tree: Tree,
+  pictures: [Picture],
+  outline: Outline,
+  frame: Frame,
+) -> Partition? {
   require pictures.size == tree.cell_of.size
   proved require outline.is_of(tree) and outline.branch.cuts.size >= 1
   claim is_cut_by(result, tree, frame)
@@ -93,7 +114,7 @@ fn cut_blocks(tree: Tree, pictures: [Picture], outline: Outline, frame: Frame) -
   natural = block_shapes(outline, measured)
   if outline.branch.cuts.size > 1 {
     spans = balance_within_limits(tree, pictures, outline, natural, parts) else return parts
-    parts = try cut_along(tree, outline, spans, measured, frame)
+    parts = try cut_outline_at(tree, outline, spans, measured, frame)
   }
 
   strained = strained_blocks(tree, pictures, outline, natural, parts)
@@ -103,7 +124,8 @@ fn cut_blocks(tree: Tree, pictures: [Picture], outline: Outline, frame: Frame) -
   make_cuts(tree, measured, frame, (k, _) => spans[k])
 }
 
-// This isn't given the pictures, so their limits can't move a cut.
+// Crops the pictures as evenly as the cuts on the spine allow. This isn't given the pictures, so
+// their limits can't move a cut.
 fn cut_blocks_evenly(
   tree: Tree,
   outline: Outline,
@@ -118,11 +140,11 @@ fn cut_blocks_evenly(
   if outline.branch.cuts.size <= 1 { return rough }
 
   spans = balance_evenly(outline, block_shapes(outline, measured), rough)
-  cut_along(tree, outline, spans, measured, frame)
+  cut_outline_at(tree, outline, spans, measured, frame)
 }
 
 // Gives the outline's cuts these spans, and crops each block evenly.
-fn cut_along(
+fn cut_outline_at(
   tree: Tree,
   outline: Outline,
   spans: [F64],

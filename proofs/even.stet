@@ -27,7 +27,8 @@ spec fn even_cuts(tree: Tree, aspects: [F64], placings: [Placing], frame: Frame)
   }
 }
 
-// False of a tree that's only laid out because a cut moves to give some picture its fifth.
+// False just when even cropping leaves some picture where its placing doesn't allow. Those cuts
+// only give a layout if one of them moves to make up a fifth.
 pub spec fn needs_no_move(tree: Tree, pictures: [Picture], frame: Frame) -> Bool {
   require pictures.size == tree.cell_of.size
 
