@@ -125,3 +125,12 @@ test "a cut doesn't move if a limit has given the picture its fifth already" {
   expect widths(laid_out(cuts, [left, middle, crosser(622, 1000, each(11, 100))]))
     == [900, 500, 600]
 }
+
+test "a cut moves once, and not at all within a side of another that moves" {
+  // Cuts 1 and 2 divide the two rows, and cut 3 is within a side of cut 1.
+  tree =
+    Tree([stacked, beside, Cut { ..beside, cell: 1 }, Cut { ..beside, cell: 2 }], [0, 1, 2, 3, 4])
+  moves = [(3, 10), (2, 20), (1, 30), (2, 40)].map(((cut, x)) => Move { cut, x })
+  expect outermost(moves, tree) == [moves[2], moves[1]]
+  expect outermost(moves[..1], tree) == moves[..1]
+}

@@ -1,11 +1,11 @@
 // Lays a tree of cuts out in a frame, in whole pixels.
 
-part spread, fifth, proofs/course, proofs/even
+part spread, fifth, recut, proofs/course, proofs/even
 
 import ./balance { balance_evenly, balance_within_limits }
 import ./fold
 import ./leeway { can_shift_cropping, measure_leeway, place_cut }
-import ./outline { Block, Outline, outline_of }
+import ./outline { Outline, Root, Subtree, outline_of }
 import ./partition { Frame, Gutter, GutterWidth, Length, Partition, Rect }
 import ./picture { Crop, Picture, Placing }
 import ./score { score_tiles }

@@ -159,35 +159,34 @@ pub fn Outline.frames(self, parts: Partition) -> List<Frame> {
   frames
 }
 
-// A subtree that can be cut as a frame of its own, with the numbers that its cuts have in the whole
-// tree.
-pub data Block { tree: Tree, pictures: List<Picture>, numbers: List<Size> }
-  where pictures.size == tree.cell_of.size and numbers.size == tree.cuts.size
+// Where a subtree begins. It's what the cuts from number `next` on make of this cell.
+pub data Root { cell: Size, next: Size }
 
-// Returns one of the blocks that the outline leaves.
-pub fn Outline.block(self, block: Size, tree: Tree, pictures: [Picture]) -> Block {
-  require pictures.size == tree.cell_of.size, @block_of.size == tree.cell_of.size
+pub fn Outline.root_of(self, block: Size) -> Root {
   require block <= @branch.cuts.size
-  claim every k in result.numbers { k < tree.cuts.size }
 
-  // Its own cuts come after the last of the outline's that takes something from it.
-  first = @first_cell(block)
+  // A block's own cuts come after the last of the outline's that takes something from it.
+  cell = @first_cell(block)
   last = @branch.cuts.find_last_where(cut => cut.cell == block)
-  Block.of(tree, pictures, first, if last is some(at) { @branch.numbers[at] + 1 } else { first })
+  Root { cell, next: if last is some(at) { @branch.numbers[at] + 1 } else { cell } }
 }
 
-// Returns what the cuts from number `next` on make of one cell.
-pub fn Block.of(tree: Tree, pictures: [Picture], first: Size, next: Size) -> Block {
-  require pictures.size == tree.cell_of.size, first < pictures.size
+// A part of a tree that can be cut as a frame of its own, with the numbers that its cuts have in
+// the whole tree.
+pub data Subtree { tree: Tree, pictures: List<Picture>, numbers: List<Size> }
+  where pictures.size == tree.cell_of.size and numbers.size == tree.cuts.size
+
+pub fn Subtree.of(tree: Tree, pictures: [Picture], root: Root) -> Subtree {
+  require pictures.size == tree.cell_of.size, root.cell < pictures.size
   claim every k in result.numbers { k < tree.cuts.size }
 
-  // The number that each cell has within the block, if it's there, and the picture that's in it.
+  // The number that each cell has within the subtree, if it's there, and the picture that's in it.
   var cells: List<(Size?, Size)> = List.filled(pictures.size, (none, 0))
   for i, cell in tree.cell_of { cells[cell].1 = i }
 
-  cells[first].0 = 0
-  var branch = Branch {}, inside: List<Picture> = [pictures[cells[first].1]]
-  for k in next..tree.cuts.size {
+  cells[root.cell].0 = 0
+  var branch = Branch {}, inside: List<Picture> = [pictures[cells[root.cell].1]]
+  for k in root.next..tree.cuts.size {
     invariant cells.size == pictures.size and inside.size == branch.cuts.size + 1
     invariant every (number, picture) in cells {
       (number else 0) < inside.size and picture < pictures.size
@@ -198,7 +197,7 @@ pub fn Block.of(tree: Tree, pictures: [Picture], first: Size, next: Size) -> Blo
     inside.push(pictures[cells[k + 1].1])
   }
 
-  Block {
+  Subtree {
     tree: Tree(branch.cuts, List.filled_by(inside.size, i => i)),
     pictures: inside,
     numbers: branch.numbers,

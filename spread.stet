@@ -120,8 +120,16 @@ fn cut_blocks_within_limits(
   strained = strained_blocks(tree, pictures, outline, natural, parts)
   if strained.is_empty() { return parts }
 
-  spans = recut_blocks(tree, pictures, outline, strained, parts)
-  make_cuts(tree, measured, frame, (k, _) => spans[k])
+  // A block that can't do better stays as it is.
+  var spans = spans_of(tree, parts)
+  for (block, own_frame) in strained {
+    _ = recut(tree, pictures, outline.root_of(block), edit spans, alone => {
+      extents = measure_parts(alone.tree, aspects_of(alone.pictures), own_frame.gutter)
+      shift_cropping(alone.tree, alone.pictures, extents, own_frame)
+    })
+  }
+
+  cut_at_spans(tree, spans, measured, frame)
 }
 
 // Crops the pictures as evenly as the cuts on the spine allow. This isn't given the pictures, so
@@ -188,45 +196,6 @@ fn strained_blocks(
   }
 
   strained
-}
-
-// Returns the span of each cut, once these blocks are cut again as frames of their own.
-fn recut_blocks(
-  tree: Tree,
-  pictures: [Picture],
-  outline: Outline,
-  strained: [(Size, Frame)],
-  even: Partition,
-) -> List<F64> {
-  require pictures.size == tree.cell_of.size, even.cells.size == pictures.size
-  proved require outline.is_of(tree)
-  proved require every (block, _) in strained { block <= outline.branch.cuts.size }
-  claim result.size == tree.cuts.size
-
-  var spans = spans_of(tree, even)
-  for (number, frame) in strained {
-    block = outline.block(number, tree, pictures)
-    measured = measure_parts(block.tree, aspects_of(block.pictures), frame.gutter)
-    parts = shift_cropping(block.tree, block.pictures, measured, frame) else continue
-    copy_spans(block, parts, edit spans)
-  }
-
-  spans
-}
-
-fn spans_of(tree: Tree, parts: Partition) -> List<F64> {
-  require parts.cells.size == tree.cell_of.size
-  claim result.size == tree.cuts.size
-
-  List.filled_by(tree.cuts.size, k => F64(parts.first_span(k, tree.cuts[k].cell)))
-}
-
-// Gives the block's cuts, among those of the whole tree, the spans that they have in `parts`.
-fn copy_spans(block: Block, parts: Partition, edit spans: [F64]) {
-  require parts.cells.size == block.tree.cell_of.size
-  proved require every k in block.numbers { k < spans.size }
-
-  for k, cut in block.tree.cuts { spans[block.numbers[k]] = F64(parts.first_span(k, cut.cell)) }
 }
 
 // Returns each block's natural shape.
