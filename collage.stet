@@ -15,15 +15,17 @@ pub module
 // This covers every module that's imported from here, so a valid request always gets its answer.
 must not panic
 
-import ./fold { can_divide_at, is_lone_crosser, leaves_two_pages, spine_end, spine_start }
+import ./division { can_divide_at }
+import ./fold { leaves_two_pages }
 import ./layout
 import ./likeness { are_mirror_images }
 import ./partition
 import ./picture
+import ./refusal
+import ./room
 import ./score
 import ./search { Search, after_steps }
 import ./shortlist
-import ./start
 import ./swapping { is_swap_of, placings_allow }
 
 pub type Length = partition.Length
@@ -44,6 +46,7 @@ pub type Window = picture.Window
 pub type Tile = layout.Tile
 pub type Layout = layout.Layout
 pub type Count = shortlist.Count
+pub type Problem = refusal.Problem
 pub type SwapProblem = swapping.SwapProblem
 
 // The number of trees to try. The time for each is about in proportion to the number of pictures,
@@ -63,29 +66,6 @@ pub fn Outcome.best_score(self) -> Int {
   match self {
     :acceptable(layouts) => layouts[0].score
     :overcropped(closest) => closest.score
-  }
-}
-
-// A refusal gives the first of these that applies. The last three are only for spreads.
-pub type Problem =
-  | no_pictures
-  | too_many_pictures(Int)
-  | page_without_pixels
-  | empty_page
-  // The numbers of pictures that the left page and the right page have room for.
-  | no_room_on_pages(Int, Int)
-
-Problem is Shown {
-  fn text(self) -> Text {
-    match self {
-      :no_pictures => "a collage needs at least one picture"
-      :too_many_pictures(most) =>
-        "the frame and its gutters have room for only {most.with_noun("picture", "pictures")}"
-      :page_without_pixels => "the fold leaves a page without a pixel"
-      :empty_page => "a page would be empty"
-      :no_room_on_pages(left, right) =>
-        "the pages have room for only {left} on the left and {right} on the right"
-    }
   }
 }
 
@@ -157,9 +137,7 @@ pub fn arrange(
       and is_outcome_of(result, last.shortlist.layouts, count)
   }
 
-  if pictures.is_empty() { fail :no_pictures }
-  if pictures.size > start.capacity(frame) { fail :too_many_pictures(start.capacity(frame)) }
-  if frame.fold is some(at) { check_fold(pictures, frame, at) }
+  refusal.check_search(pictures, frame)
 
   var search = Search(pictures, frame, seed, count)
   search.run(budget)
@@ -222,72 +200,22 @@ pub spec fn first_layout(outcome: Outcome) -> Layout {
   }
 }
 
-// Fails unless a lone picture can cross the fold, or the pictures can be divided between the pages.
-fn check_fold(pictures: [Picture], frame: Frame, at: Int) fails Problem {
-  proved require frame.fold == at
-  claim succeeds == suits_the_fold(pictures, frame, at)
-  claim if not suits_the_fold(pictures, frame, at) {
-    if not leaves_two_pages(frame, at) {
-      fails :page_without_pixels
-    } else if any on_left: Int { can_divide_at(pictures, on_left) } {
-      fails :no_room_on_pages(left, right)
-        and left == most_on_left(frame, at)
-        and right == most_on_right(frame, at)
-    } else {
-      fails :empty_page
-    }
-  }
-
-  if fold.crosses_alone(pictures, frame) { return }
-
-  pages = fold.pages_of(frame) else fail :page_without_pixels
-  allowed = fold.division_by_placings(pictures)
-  if not allowed.is_possible() { fail :empty_page }
-  prove can_divide_at(pictures, allowed.fewest)
-
-  roomy = fold.division_by_room(pictures, pages)
-  prove most_pictures(pages.left) == most_on_left(frame, at)
-  prove most_pictures(pages.right) == most_on_right(frame, at)
-  if not roomy.is_possible() {
-    fail :no_room_on_pages(start.capacity(pages.left), start.capacity(pages.right))
-  }
-
-  prove has_room_at(pictures, frame, at, roomy.fewest)
-}
-
 // True of just the calls that get an answer.
 pub spec fn can_arrange(pictures: [Picture], frame: Frame) -> Bool {
-  1 <= pictures.size <= most_pictures(frame)
-    and (frame.fold is not some(at) or suits_the_fold(pictures, frame, at))
-}
-
-spec fn suits_the_fold(pictures: [Picture], frame: Frame, at: Int) -> Bool {
-  is_lone_crosser(pictures, frame, at)
-    or (leaves_two_pages(frame, at)
-      and any on_left: Int { has_room_at(pictures, frame, at, on_left) })
+  refusal.can_arrange(pictures, frame)
 }
 
 // True if the pictures can be divided with that many on the left page, and both pages have room.
 pub spec fn has_room_at(pictures: [Picture], frame: Frame, at: Int, on_left: Int) -> Bool {
-  can_divide_at(pictures, on_left)
-    and on_left <= most_on_left(frame, at)
-    and pictures.size - on_left <= most_on_right(frame, at)
+  division.has_room_at(pictures, frame, at, on_left)
 }
 
-pub spec fn most_pictures(frame: Frame) -> Int { most_within(frame.width, frame) }
+// The most pictures that the frame has room for, and its pages if it has a fold at `at`.
+pub spec fn most_pictures(frame: Frame) -> Int { room.most_pictures(frame) }
 
-pub spec fn most_on_left(frame: Frame, at: Int) -> Int {
-  most_within(spine_start(frame, at), frame)
-}
+pub spec fn most_on_left(frame: Frame, at: Int) -> Int { room.most_on_left(frame, at) }
 
-pub spec fn most_on_right(frame: Frame, at: Int) -> Int {
-  most_within(frame.width - spine_end(frame, at), frame)
-}
-
-// A row of n pictures needs n pixels and n - 1 gutters, and so does a column.
-spec fn most_within(width: Int, frame: Frame) -> Int {
-  (1 + (width - 1) / (1 + frame.gutter)) * (1 + (frame.height - 1) / (1 + frame.gutter))
-}
+pub spec fn most_on_right(frame: Frame, at: Int) -> Int { room.most_on_right(frame, at) }
 
 // True if the outcome offers every acceptable one of the first `count` ranked layouts, or else
 // holds the first.

@@ -4,7 +4,8 @@ import ./collage {
   Budget, Count, Frame, Layout, Outcome, Picture, Rect, arrange, can_arrange, first_layout,
   has_room_at, most_on_left, most_on_right, most_pictures, swap_pictures,
 }
-import ./fold { follows_placings, leaves_two_pages }
+import ./division { follows_placings }
+import ./fold { leaves_two_pages }
 import ./layout { even_tiles_stay, lay_out, needs_no_move }
 import ./partition
 import ./score { respects_limits }

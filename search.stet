@@ -1,9 +1,9 @@
 // Lays out each tree that a walk proposes, and keeps the best layouts.
 
-import ./collage
 import ./layout { Layout, lay_out }
 import ./partition { Frame }
 import ./picture { Picture }
+import ./refusal { can_arrange }
 import ./shortlist { Count, Shortlist, accounts_for }
 import ./start
 import ./walk { Walk }
@@ -29,7 +29,7 @@ pub type Search {
 
 // Returns a search that has only the plain grid so far.
 pub fn Search.new(pictures: [Picture], frame: Frame, seed: Int, count: Count) -> Search {
-  proved require collage.can_arrange(pictures, frame)
+  proved require can_arrange(pictures, frame)
   claim never panics
   claim terminates
   claim result.pictures == pictures and result.frame == frame

@@ -3,33 +3,26 @@
 part proofs/grid
 
 import random { Rng }
-import ./collage
+import ./division { assign_pages, division_by_room }
 import ./fold
-import ./partition { Direction, Frame, Length }
+import ./partition { Direction, Frame }
 import ./picture { Picture, Placing }
+import ./refusal { can_arrange }
+import ./room { most_along, room_in }
 import ./tree { Cut, Tree, between_pages, fits_within, needed_span }
-
-// Returns the most pictures that the frame has room for, at one pixel each.
-pub fn capacity(frame: Frame) -> Int {
-  claim result == collage.most_pictures(frame)
-
-  most_along(frame.width, frame) * most_along(frame.height, frame)
-}
-
-fn most_along(side: Length, frame: Frame) -> Length { (side + frame.gutter) / (1 + frame.gutter) }
 
 // Returns a grid, or for a spread a grid on each page. It can always be laid out.
 pub fn first_tree(pictures: [Picture], frame: Frame) -> Tree {
-  proved require collage.can_arrange(pictures, frame)
+  proved require can_arrange(pictures, frame)
   claim result.cell_of.size == pictures.size
   claim result.fits(frame) and result.follows_placings(pictures, frame)
 
   if frame.fold is none or pictures.size == 1 { return grid(pictures, frame) }
 
   pages = fold.pages_of(frame) else never
-  allowed = fold.division_by_room(pictures, pages)
+  allowed = division_by_room(pictures, pages)
   by_width = (F64(pictures.size) * pages.left_share()).round()
-  is_left = fold.divide(pictures, by_width.to_int_clamped(allowed.fewest, allowed.most))
+  is_left = assign_pages(pictures, by_width.to_int_clamped(allowed.fewest, allowed.most))
 
   var left = List<Picture>(), right = List<Picture>()
   for i, picture in pictures {
@@ -43,7 +36,7 @@ pub fn first_tree(pictures: [Picture], frame: Frame) -> Tree {
 
 // Returns the pictures in as many rows as suit their typical shape. It always fits the frame.
 pub fn grid(pictures: [Picture], frame: Frame) -> Tree {
-  require 1 <= pictures.size <= capacity(frame)
+  require 1 <= pictures.size <= room_in(frame)
   claim result.cell_of.size == pictures.size and fits_within(result.cuts, 0, 0, frame.width, frame)
   claim every cut in result.cuts { not cut.on_spine }
 

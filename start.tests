@@ -1,19 +1,13 @@
 import ./layout { lay_out }
 import ./tests/helpers { square }
 
-test "a frame has room for a pixel and a gutter per picture, less the last gutter" {
-  expect capacity(Frame { width: 7, height: 5 }) == 35
-  expect capacity(Frame { width: 11, height: 10, gutter: 4 }) == 3 * 2
-  expect capacity(Frame { width: 3, height: 3, gutter: 0x7fff_ffff }) == 1
-}
-
-test "a grid fits every small frame, up to the frame's capacity" {
+test "a grid fits every small frame, with as many pictures as it has room for" {
   picture = each(square, Picture { width: 50, height: 1 }, Picture { width: 1, height: 50 })
   gutter = each(0..4)
   for width in 1..=8 {
     for height in 1..=8 {
       frame = Frame { width, height, gutter }
-      for count in 1..=capacity(frame) {
+      for count in 1..=room_in(frame) {
         pictures = List.filled(count, picture)
         expect lay_out(grid(pictures, frame), pictures, frame) is not none
       }
