@@ -41,9 +41,9 @@ pub type Placing = picture.Placing
 pub type Picture = picture.Picture
 pub type Trim = picture.Trim
 pub type Crop = picture.Crop
+pub type Tile = picture.Tile
 pub type Window = picture.Window
 
-pub type Tile = layout.Tile
 pub type Layout = layout.Layout
 pub type Count = shortlist.Count
 pub type Problem = refusal.Problem

@@ -1,8 +1,7 @@
 // Where a spread's pages lie, and where its pictures may go.
 
-import ./layout { Tile }
 import ./partition { Frame, Length, Rect }
-import ./picture { Picture, Placing }
+import ./picture { Picture, Placing, Tile }
 
 // The spine is as wide as a gutter, and has a page on each side.
 pub spec fn spine_start(frame: Frame, fold: Int) -> Int { fold - frame.gutter / 2 }

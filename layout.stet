@@ -7,13 +7,10 @@ import ./fold
 import ./leeway { can_shift_cropping, measure_leeway, place_cut }
 import ./outline { Outline, Root, Subtree, outline_of }
 import ./partition { Frame, Gutter, GutterWidth, Length, Partition, Rect }
-import ./picture { Crop, Picture, Placing }
+import ./picture { Picture, Placing, Tile, tile_for }
 import ./score { score_tiles }
 import ./shape { Extent, Shape, Space, share_evenly }
 import ./tree { Cut, Tree, between_pages, is_on_left, needed_span }
-
-// Where one picture goes, and the cropping that it needs there.
-pub data Tile { rect: Rect, crop: Crop }
 
 pub data Layout {
   // One tile for each picture, in the order that the pictures were given.
@@ -85,13 +82,6 @@ fn tiles_of(parts: Partition, tree: Tree, pictures: [Picture]) -> List<Tile> {
 
   rects = parts.cells_in(tree.cell_of)
   List.filled_by(rects.size, i => tile_for(pictures[i], rects[i]))
-}
-
-// Crops the picture to fill the rectangle.
-pub fn tile_for(picture: Picture, rect: Rect) -> Tile {
-  require 1 <= rect.width <= 0x7fff_ffff, 1 <= rect.height <= 0x7fff_ffff
-
-  Tile { rect, crop: picture.crop_to(rect.width, rect.height) }
 }
 
 // True if the extent has the least spans of a cell that still awaits the cuts from number `next`

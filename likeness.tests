@@ -1,5 +1,4 @@
-import ./layout { Tile }
-import ./picture { Crop }
+import ./picture { Crop, Tile }
 
 // Takes each picture's x, y, width and height.
 fn layout_of(rects: [(Int, Int, Int, Int)]) -> Layout {

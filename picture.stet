@@ -1,6 +1,6 @@
 // Pictures, and what each loses when it fills a rectangle.
 
-import ./partition { Length }
+import ./partition { Length, Rect }
 
 // Only the ratios matter: a picture of importance 3 should get three times the area of one of 1.
 pub type Importance = Int where it >= 1
@@ -27,6 +27,9 @@ pub type Trim = nothing | left_and_right | top_and_bottom
 
 // A picture keeps exactly `kept / whole` of its trimmed side, and so of its area.
 pub data Crop { trim: Trim, kept: Int, whole: Int } where 1 <= kept <= whole
+
+// Where one picture goes, and the cropping that it needs there.
+pub data Tile { rect: Rect, crop: Crop }
 
 // A part of a picture, in fractions of the picture's width and height.
 pub data Window { x: F64, y: F64, width: F64, height: F64 }
@@ -63,6 +66,13 @@ pub fn Picture.crop_to(self, width: Length, height: Length) -> Crop {
   }
 
   Crop { trim: :nothing, kept: 1, whole: 1 }
+}
+
+// Crops the picture to fill the rectangle.
+pub fn tile_for(picture: Picture, rect: Rect) -> Tile {
+  require 1 <= rect.width <= 0x7fff_ffff, 1 <= rect.height <= 0x7fff_ffff
+
+  Tile { rect, crop: picture.crop_to(rect.width, rect.height) }
 }
 
 // This is worked out in whole numbers, so that no rounding can let a crop past the limit.

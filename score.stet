@@ -1,7 +1,6 @@
 // Says how good a set of tiles is. A higher score is better.
 
-import ./layout { Tile }
-import ./picture { Picture }
+import ./picture { Picture, Tile }
 
 // The score when nothing is cropped, and every area is in proportion to its picture's importance.
 pub const perfect = 1_000_000

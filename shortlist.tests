@@ -1,6 +1,5 @@
-import ./layout { Tile }
 import ./partition { Rect }
-import ./picture { Crop }
+import ./picture { Crop, Tile }
 
 // No layout below comes near another by being flipped in this.
 const frame = Frame { width: 1_000_000_000, height: 1000 }

@@ -1,9 +1,9 @@
 // Has two pictures of a layout change places, without moving a cut.
 
 import ./fold
-import ./layout { Layout, Tile, tile_for }
+import ./layout { Layout }
 import ./partition { Frame, Rect }
-import ./picture { Picture }
+import ./picture { Picture, Tile, tile_for }
 import ./score { score_tiles }
 
 // A refusal gives the first of these that applies. If it could name several positions, it names
