@@ -1,11 +1,11 @@
 // Lays out each tree that a walk proposes, and keeps the best layouts.
 
+import ./grid
 import ./layout { Layout, lay_out }
 import ./partition { Frame }
 import ./picture { Picture }
 import ./refusal { can_arrange }
 import ./shortlist { Count, Shortlist, accounts_for }
-import ./start
 import ./walk { Walk }
 
 // A better layout can replace several at once, so a search keeps this many more than it was asked
@@ -35,11 +35,11 @@ pub fn Search.new(pictures: [Picture], frame: Frame, seed: Int, count: Count) ->
   claim result.pictures == pictures and result.frame == frame
   claim count <= result.shortlist.capacity <= count + 5
 
-  grid = start.first_tree(pictures, frame)
-  layout = lay_out(grid, pictures, frame) else never
+  first = grid.first_tree(pictures, frame)
+  layout = lay_out(first, pictures, frame) else never
   can_cross = frame.fold is not none and pictures.any(picture => picture.placing is :may_cross)
-  waiting = if can_cross { Walk(grid, layout.score, ~seed, is_crossing: true) } else { none }
-  walk = Walk(grid, layout.score, seed, is_crossing: false)
+  waiting = if can_cross { Walk(first, layout.score, ~seed, is_crossing: true) } else { none }
+  walk = Walk(first, layout.score, seed, is_crossing: false)
   capacity = count.saturating_add(spare_layouts)
   Search { pictures, frame, shortlist: Shortlist(frame, capacity, layout), walk, waiting }
 }

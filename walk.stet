@@ -7,7 +7,7 @@
 import random { Rng }
 import ./partition { Frame }
 import ./picture { Picture }
-import ./start
+import ./sketch
 import ./tree { Tree }
 
 // The numbers in this file were tuned on sets of 3 to 500 photos.
@@ -47,7 +47,7 @@ pub fn Walk.propose(edit self, pictures: [Picture], frame: Frame) -> Tree {
   claim result.cell_of.size == pictures.size and @tree == old @tree
 
   if @step_in_round == 0 {
-    return start.sketch(pictures, frame, edit @rng, is_crossing: @wants_crossing())
+    return sketch.random_tree(pictures, frame, edit @rng, is_crossing: @wants_crossing())
   }
 
   var tree = copy @tree

@@ -1,6 +1,6 @@
 // Why a grid fits its frame. Its first cuts make the rows, and the rest go to each row in turn.
 
-part of start
+part of grid
 
 spec fn is_grid(cuts: [Cut], rows: Int) -> Bool {
   1 <= rows <= cuts.size + 1 and every k, cut in cuts {
