@@ -38,6 +38,9 @@ pub fn Search.new(pictures: [Picture], frame: Frame, seed: Int, count: Count) ->
   first = grid.first_tree(pictures, frame)
   layout = lay_out(first, pictures, frame) else never
   can_cross = frame.fold is not none and pictures.any(picture => picture.placing is :may_cross)
+
+  // With one seed, both walks would draw the same numbers. Flipping its bits gives another that
+  // can't overflow, and isn't the `seed + 1` that a caller may try next.
   waiting = if can_cross { Walk(first, layout.score, ~seed, is_crossing: true) } else { none }
   walk = Walk(first, layout.score, seed, is_crossing: false)
   capacity = count.saturating_add(spare_layouts)

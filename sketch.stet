@@ -6,6 +6,28 @@ import ./partition { Direction, Frame }
 import ./picture { Picture, Placing }
 import ./tree { Cut, Tree, between_pages }
 
+// The numbers below only steer the search, and no rule depends on them. But changing one changes
+// the layouts that a seed gives.
+
+// How often a column is cut off beside a band, and how often a band is followed by another.
+const column_chance = 0.25
+const another_band_chance = 0.3
+
+// A range that a number is drawn from, evenly.
+data Range { least: F64, size: F64 }
+
+fn Range.draw(self, edit rng: Rng) -> F64 { @least + @size * rng.float() }
+
+// The share of a cell's importance that an ordinary cut leaves to its first part.
+const first_share = Range { least: 0.3, size: 0.4 }
+
+// A band's height, as a multiple of what its crossing picture would take.
+const band_scale = Range { least: 0.7, size: 0.6 }
+
+// The left page's share of the importance is drawn from a range of this size, around its share of
+// the width.
+const page_share_range = 0.2
+
 // Some pictures that share a cell, and the aspect ratio that the cell would have if every picture
 // got its fair area.
 data Group { members: List<Size>, aspect: F64 }
@@ -14,14 +36,14 @@ spec fn Group.is_among(self, pictures: [Picture]) -> Bool {
   @members.size >= 1 and every i in @members { i < pictures.size }
 }
 
-// True if the cuts have made a cell for each group, and the groups hold as many pictures as there
-// are.
-spec fn share_out(groups: [Group], cuts: [Cut], pictures: [Picture]) -> Bool {
-  groups.size == cuts.size + 1
-    and groups.sum(group => group.members.size) == pictures.size
-    and (every group in groups { group.is_among(pictures) })
-    and every k, cut in cuts { cut.cell <= k }
-}
+// A tree that's being drawn: the cuts so far, and the group in each of the cells that they make.
+type Sketch { pictures: [Picture], groups: List<Group>, cuts: List<Cut> }
+  claim @groups.size == @cuts.size + 1 and every k, cut in @cuts { cut.cell <= k }
+  claim @groups.sum(group => group.members.size) == @pictures.size
+  claim every group in @groups { group.is_among(@pictures) }
+  claim every method {
+    @pictures.size == old @pictures.size and @groups.size >= old @groups.size
+  }
 
 // Returns a random tree in which areas roughly follow importance. It may not fit the frame. In a
 // spread, `is_crossing` asks for a picture across the fold, though that may miss it.
@@ -37,90 +59,75 @@ pub fn random_tree(
   var members: List<Size> = List.filled_by(pictures.size, i => i)
   rng.shuffle(edit members)
 
-  var groups: List<Group> = [Group { members, aspect: F64(frame.width) / F64(frame.height) }]
-  var cuts = List<Cut>()
+  whole = Group { members, aspect: F64(frame.width) / F64(frame.height) }
+  var sketch = Sketch { pictures, groups: [whole], cuts: [] }
   if fold.pages_of(frame) is some(pages) {
-    share = pages.left_share() + 0.2 * (rng.float() - 0.5)
-    sketch_outline(edit groups, edit cuts, pictures, share, is_crossing, edit rng)
+    left_share = pages.left_share() + page_share_range * (rng.float() - 0.5)
+    sketch.cut_outline(left_share, is_crossing, edit rng)
   }
 
-  for cell in 0..pictures.size {
-    invariant share_out(groups, cuts, pictures)
-    invariant cell <= groups.size and every i in 0..cell { groups[i].members.size == 1 }
+  sketch.cut_the_rest(edit rng)
+  Tree(take sketch.cuts, sketch.groups.map(group => group.members[0]))
+}
 
-    while groups[cell].members.size > 1 {
+// Cuts each cell in turn, until every picture has its own.
+fn Sketch.cut_the_rest(edit self, edit rng: Rng) {
+  claim @groups.size == @pictures.size
+
+  for cell in 0..@pictures.size {
+    invariant cell <= @groups.size and every i in 0..cell { @groups[i].members.size == 1 }
+
+    while @groups[cell].members.size > 1 {
       // Splitting this group leaves the finished ones alone.
-      invariant cell < groups.size and every i in 0..cell { groups[i].members.size == 1 }
-      decreases groups[cell].members.size
+      invariant cell < @groups.size and every i in 0..cell { @groups[i].members.size == 1 }
+      decreases @groups[cell].members.size
 
-      direction = groups[cell].longer_way(pictures)
-      second = groups[cell].split(pictures, direction, 0.3 + 0.4 * rng.float())
-      groups.push(second)
-      cuts.push(Cut { cell, direction })
+      direction = @groups[cell].longer_way(@pictures)
+      second = @groups[cell].split(@pictures, direction, first_share.draw(edit rng))
+      @groups.push(second)
+      @cuts.push(Cut { cell, direction })
     }
   }
-
-  Tree(cuts, groups.map(group => group.members[0]))
 }
 
 // Makes the cuts that decide what lies on the fold, which has `left_share` of the frame to its
 // left. Each picture that crosses gets a band, and any that are left over face each other.
-fn sketch_outline(
-  edit groups: List<Group>,
-  edit cuts: List<Cut>,
-  pictures: [Picture],
-  left_share: F64,
-  is_crossing: Bool,
-  edit rng: Rng,
-) {
-  proved require share_out(groups, cuts, pictures)
-  claim share_out(groups, cuts, pictures)
-
+fn Sketch.cut_outline(edit self, left_share: F64, is_crossing: Bool, edit rng: Rng) {
   // This is the cell that the fold runs through.
   var cell: Size = 0, share = left_share, wants_band = is_crossing
-  for _ in 0..pictures.size {
+  for _ in 0..@pictures.size {
     if not wants_band { break }
-    if rng.chance(0.25) {
-      (cell, share) = cut_column(edit groups, edit cuts, pictures, cell, share, edit rng)
-    }
+    if rng.chance(column_chance) { (cell, share) = @cut_column(cell, share, edit rng) }
 
-    rng.shuffle(edit groups[cell].members)
-    at = groups[cell].members.find_where(i => pictures[i].placing is :may_cross) else break
-    groups[cell].members.swap(0, at)
+    rng.shuffle(edit @groups[cell].members)
+    at = @groups[cell].members.find_where(i => @pictures[i].placing is :may_cross) else break
+    @groups[cell].members.swap(0, at)
 
-    height = groups[cell].first_height(pictures) * (0.7 + 0.6 * rng.float())
-    size = max(groups[cell].count_within(pictures, height), 1)
-    rest = divide(edit groups, edit cuts, pictures, Cut { cell, direction: :horizontal }, size)
-    cut_around_first(edit groups, edit cuts, pictures, cell, share)
+    height = @groups[cell].first_height(@pictures) * band_scale.draw(edit rng)
+    size = max(@groups[cell].count_within(@pictures, height), 1)
+    rest = @cut_after(size, Cut { cell, direction: :horizontal })
+    @cut_around_first(cell, share)
     cell = rest else return
-    wants_band = rng.chance(0.3)
+    wants_band = rng.chance(another_band_chance)
   }
 
-  on_left = groups[cell].sort_by_page(pictures, share)
-  size = max(min(on_left, groups[cell].members.size - 1), 1)
-  _ = divide(edit groups, edit cuts, pictures, Cut { ..between_pages, cell }, size)
+  on_left = @groups[cell].sort_by_page(@pictures, share)
+  size = max(min(on_left, @groups[cell].members.size - 1), 1)
+  _ = @cut_after(size, Cut { ..between_pages, cell })
 }
 
 // Cuts a column from one side of a cell that has `share` of its width left of the fold. Returns the
 // same two things for what remains.
-fn cut_column(
-  edit groups: List<Group>,
-  edit cuts: List<Cut>,
-  pictures: [Picture],
-  cell: Size,
-  share: F64,
-  edit rng: Rng,
-) -> (Size, F64) {
-  proved require share_out(groups, cuts, pictures) and cell < groups.size
-  claim share_out(groups, cuts, pictures) and result.0 < groups.size
+fn Sketch.cut_column(edit self, cell: Size, share: F64, edit rng: Rng) -> (Size, F64) {
+  proved require cell < @groups.size
+  claim result.0 < @groups.size
 
-  on_left = groups[cell].sort_by_page(pictures, share)
-  size = groups[cell].count_within(pictures, rng.float())
-  whole = groups[cell].aspect
-  beyond = divide(edit groups, edit cuts, pictures, Cut { cell, direction: :vertical }, size)
-    else return (cell, share)
+  on_left = @groups[cell].sort_by_page(@pictures, share)
+  size = @groups[cell].count_within(@pictures, rng.float())
+  whole = @groups[cell].aspect
+  beyond = @cut_after(size, Cut { cell, direction: :vertical }) else return (cell, share)
 
-  first = groups[cell].aspect / whole
+  first = @groups[cell].aspect / whole
   if size <= on_left and first < share {
     (beyond, (share - first) / (1.0 - first))
   } else {
@@ -129,46 +136,32 @@ fn cut_column(
 }
 
 // Puts the cell's first picture on the fold, and the others to its left and right.
-fn cut_around_first(
-  edit groups: List<Group>,
-  edit cuts: List<Cut>,
-  pictures: [Picture],
-  cell: Size,
-  share: F64,
-) {
-  proved require share_out(groups, cuts, pictures) and cell < groups.size
-  claim share_out(groups, cuts, pictures) and groups.size >= old groups.size
+fn Sketch.cut_around_first(edit self, cell: Size, share: F64) {
+  proved require cell < @groups.size
 
-  if groups[cell].members.size == 1 { return }
+  if @groups[cell].members.size == 1 { return }
 
-  crosser = groups[cell].members.remove(0)
-  on_left = groups[cell].sort_by_page(pictures, share)
-  groups[cell].members.insert(on_left, crosser)
+  crosser = @groups[cell].members.remove(0)
+  on_left = @groups[cell].sort_by_page(@pictures, share)
+  @groups[cell].members.insert(on_left, crosser)
 
   beside = Cut { cell, direction: :vertical }
-  _ = divide(edit groups, edit cuts, pictures, beside, on_left + 1)
-  _ = divide(edit groups, edit cuts, pictures, beside, on_left)
+  _ = @cut_after(on_left + 1, beside)
+  _ = @cut_after(on_left, beside)
 }
 
 // Makes a cut that leaves the first `size` members in its cell, and returns the cell beyond it. It
 // does nothing if either would be empty.
-fn divide(
-  edit groups: List<Group>,
-  edit cuts: List<Cut>,
-  pictures: [Picture],
-  cut: Cut,
-  size: Size,
-) -> Size? {
-  proved require share_out(groups, cuts, pictures) and cut.cell < groups.size
-  claim share_out(groups, cuts, pictures) and groups.size >= old groups.size
-  claim if result is some(beyond) { beyond < groups.size }
+fn Sketch.cut_after(edit self, size: Size, cut: Cut) -> Size? {
+  proved require cut.cell < @groups.size
+  claim if result is some(beyond) { beyond < @groups.size }
 
-  if size == 0 or size >= groups[cut.cell].members.size { return none }
+  if size == 0 or size >= @groups[cut.cell].members.size { return none }
 
-  second = groups[cut.cell].split_at(pictures, cut.direction, size)
-  groups.push(second)
-  cuts.push(cut)
-  cuts.size
+  second = @groups[cut.cell].split_at(@pictures, cut.direction, size)
+  @groups.push(second)
+  @cuts.push(cut)
+  @cuts.size
 }
 
 // Returns the share of the cell's height that its first picture would take, uncropped and with its
