@@ -10,7 +10,7 @@ import ./partition { Frame, Gutter, GutterWidth, Length, Partition, Rect }
 import ./picture { Picture, Placing, Tile, tile_for }
 import ./score { score_tiles }
 import ./shape { Extent, Shape, Space, share_evenly }
-import ./tree { Cut, Tree, between_pages, is_on_left, needed_span }
+import ./tree { Cut, Measured, Tree, between_pages, is_on_left, needed_span }
 
 pub data Layout {
   // One tile for each picture, in the order that the pictures were given.
@@ -93,17 +93,15 @@ spec fn measures(extent: Extent, tree: Tree, next: Int, cell: Int, gutter: Int) 
       == min(needed_span(tree.cuts, next, cell, :horizontal, gutter), shape.too_long)
 }
 
-spec fn measures_every_cut(parts: [(Extent, Extent)], tree: Tree, gutter: Int) -> Bool {
-  parts.size == tree.cuts.size and every i, (first, second) in parts {
-    next = parts.size - i
-    measures(first, tree, next, tree.cuts[next - 1].cell, gutter)
-      and measures(second, tree, next, next, gutter)
+spec fn measures_every_cut(measured: Measured<Extent>, tree: Tree, gutter: Int) -> Bool {
+  measured.firsts.size == tree.cuts.size and every k, cut in tree.cuts {
+    measures(measured.firsts[k], tree, k + 1, cut.cell, gutter)
+      and measures(measured.cells[k + 1], tree, k + 1, k + 1, gutter)
   }
 }
 
-// Goes up the tree, and returns the extents of the two parts of each cut, from the last cut to the
-// first.
-fn measure_parts(tree: Tree, aspects: [F64], gutter: GutterWidth) -> List<(Extent, Extent)> {
+// Goes up the tree, and returns the extent of every subtree.
+fn measure_parts(tree: Tree, aspects: [F64], gutter: GutterWidth) -> Measured<Extent> {
   require aspects.size == tree.cell_of.size
   claim measures_every_cut(result, tree, gutter)
 
@@ -117,22 +115,21 @@ fn measure_parts(tree: Tree, aspects: [F64], gutter: GutterWidth) -> List<(Exten
     extents[cell] = Extent.of(aspects[i])
   }
 
-  var parts = List<(Extent, Extent)>()
-  parts.reserve(tree.cuts.size)
+  // This only sizes the list, whose items are set from the last to the first.
+  var firsts = copy extents[1..]
   for k, cut in reverse tree.cuts {
-    invariant extents.size == aspects.size and parts.size == tree.cuts.size - k
-    invariant every cell, extent in extents { measures(extent, tree, k, cell, gutter) }
-    invariant every i, (first, second) in parts {
-      next = tree.cuts.size - i
-      measures(first, tree, next, tree.cuts[next - 1].cell, gutter)
-        and measures(second, tree, next, next, gutter)
+    invariant extents.size == aspects.size and firsts.size == tree.cuts.size
+    invariant every cell in 0..k + 1 { measures(extents[cell], tree, k, cell, gutter) }
+    invariant every later in k..tree.cuts.size {
+      measures(firsts[later], tree, later + 1, tree.cuts[later].cell, gutter)
+        and measures(extents[later + 1], tree, later + 1, later + 1, gutter)
     }
 
-    parts.push((extents[cut.cell], extents[k + 1]))
+    firsts[k] = extents[cut.cell]
     extents[cut.cell] = extents[cut.cell].joined(extents[k + 1], cut.direction, gutter)
   }
 
-  parts
+  Measured { firsts, cells: extents }
 }
 
 // True of what comes of making a tree's cuts, wherever they're put. A tree that fits is never
@@ -187,7 +184,7 @@ fn cut_frame(tree: Tree, pictures: [Picture], frame: Frame) -> Partition? {
 fn shift_cropping(
   tree: Tree,
   pictures: [Picture],
-  measured: [(Extent, Extent)],
+  measured: Measured<Extent>,
   frame: Frame,
 ) -> Partition? {
   require pictures.size == tree.cell_of.size
@@ -196,30 +193,30 @@ fn shift_cropping(
 
   if tree.cuts.is_empty() { return none }
 
-  (first, second) = measured[measured.size - 1]
-  factor = first.natural.joined(second.natural, tree.cuts[0].direction).factor_to_fill(frame)
+  factor = measured.cells[0].natural.factor_to_fill(frame)
   if not can_shift_cropping(pictures, factor) { return none }
 
-  (firsts, cells) = measure_leeway(tree, pictures, frame, factor)
+  leeways = measure_leeway(tree, pictures, frame, factor)
   make_cuts(tree, measured, frame, (k, space) => {
-    place_cut(firsts[firsts.size - 1 - k], cells[k + 1], space)
+    (first, second) = leeways.parts(k)
+    place_cut(first, second, space)
   })
 }
 
 fn aspects_of(pictures: [Picture]) -> List<F64> { pictures.map(picture => picture.aspect()) }
 
 // This isn't given the pictures, so their limits can't move a cut.
-fn cut_evenly(tree: Tree, measured: [(Extent, Extent)], frame: Frame) -> Partition? {
+fn cut_evenly(tree: Tree, measured: Measured<Extent>, frame: Frame) -> Partition? {
   proved require measures_every_cut(measured, tree, frame.gutter)
   claim is_cut_by(result, tree, frame)
 
   make_cuts(tree, measured, frame, (k, space) => even_span(measured, k, space))
 }
 
-fn even_span(measured: [(Extent, Extent)], k: Size, space: Space) -> F64 {
-  require k < measured.size
+fn even_span(measured: Measured<Extent>, k: Size, space: Space) -> F64 {
+  require k < measured.firsts.size
 
-  (first, second) = measured[measured.size - 1 - k]
+  (first, second) = measured.parts(k)
   share_evenly(first.natural, second.natural, space).round()
 }
 
@@ -238,7 +235,7 @@ fn keeps_limits(parts: Partition, tree: Tree, pictures: [Picture]) -> Bool {
 // picture a pixel. `place` is given the cut's number, and isn't asked about a cut on the spine.
 fn make_cuts(
   tree: Tree,
-  measured: [(Extent, Extent)],
+  measured: Measured<Extent>,
   frame: Frame,
   place: pure fn(Int, Space) -> F64,
 ) -> Partition? {
@@ -255,7 +252,7 @@ fn make_cuts(
     invariant parts.frame == frame and parts.cells.size == k + 1
     invariant if tree.fits(frame) { is_on_course(parts, tree, k) }
 
-    (first, second) = measured[measured.size - 1 - k]
+    (first, second) = measured.parts(k)
 
     // These keep the proof short enough for an importer, who doesn't get proofs/found/.
     prove measures(first, tree, k + 1, cut.cell, frame.gutter)

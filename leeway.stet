@@ -6,7 +6,7 @@
 import ./partition { Direction, Frame }
 import ./picture { Percent, Picture }
 import ./shape { Shape, Space, share_evenly, too_long }
-import ./tree { Tree }
+import ./tree { Measured, Tree }
 
 type Step = Int where 1 <= it <= too_long
 
@@ -100,17 +100,16 @@ pub fn can_shift_cropping(pictures: [Picture], even: F64) -> Bool {
     or pictures.any(picture => picture.max_crop_percent != limit)
 }
 
-// Goes up the tree, and returns the leeway of each cut's first part, from the last cut to the
-// first, and of each cell as it's first made. So cut k's second part is cell k + 1. `even` is the
-// factor that would crop the pictures evenly.
+// Goes up the tree, and returns the leeway of every subtree. `even` is the factor that
+// would crop the pictures evenly.
 pub fn measure_leeway(
   tree: Tree,
   pictures: [Picture],
   frame: Frame,
   even: F64,
-) -> (List<Leeway>, List<Leeway>) {
+) -> Measured<Leeway> {
   require pictures.size == tree.cell_of.size
-  claim result.0.size == tree.cuts.size and result.1.size == pictures.size
+  claim result.firsts.size == tree.cuts.size
 
   var cells = List.filled(pictures.size, Leeway.of(pictures[0])), loosest: Percent = 0
   for i, cell in tree.cell_of {
@@ -121,14 +120,14 @@ pub fn measure_leeway(
   factor = common_factor(tree, cells, frame, even, loosest)
   for edit cell in cells { cell.target = cell.cropped_by(factor) }
 
-  var firsts = List<Leeway>()
-  firsts.reserve(tree.cuts.size)
+  // This only sizes the list, whose items are set from the last to the first.
+  var firsts = copy cells[1..]
   for k, cut in reverse tree.cuts {
-    firsts.push(cells[cut.cell])
+    firsts[k] = cells[cut.cell]
     cells[cut.cell] = cells[cut.cell].joined(cells[k + 1], cut.direction)
   }
 
-  (firsts, cells)
+  Measured { firsts, cells }
 }
 
 // Returns the whole tree's shape, once the picture in each cell is cropped by the factor.

@@ -33,12 +33,7 @@ fn recut(
   true
 }
 
-fn cut_at_spans(
-  tree: Tree,
-  spans: [F64],
-  measured: [(Extent, Extent)],
-  frame: Frame,
-) -> Partition? {
+fn cut_at_spans(tree: Tree, spans: [F64], measured: Measured<Extent>, frame: Frame) -> Partition? {
   require spans.size == tree.cuts.size
   proved require measures_every_cut(measured, tree, frame.gutter)
   claim is_cut_by(result, tree, frame)

@@ -137,7 +137,7 @@ fn cut_blocks_within_limits(
 fn cut_blocks_evenly(
   tree: Tree,
   outline: Outline,
-  measured: [(Extent, Extent)],
+  measured: Measured<Extent>,
   frame: Frame,
 ) -> Partition? {
   proved require measures_every_cut(measured, tree, frame.gutter)
@@ -156,7 +156,7 @@ fn cut_outline_at(
   tree: Tree,
   outline: Outline,
   spans: [F64],
-  measured: [(Extent, Extent)],
+  measured: Measured<Extent>,
   frame: Frame,
 ) -> Partition? {
   proved require measures_every_cut(measured, tree, frame.gutter)
@@ -199,13 +199,13 @@ fn strained_blocks(
 }
 
 // Returns each block's natural shape.
-fn block_shapes(outline: Outline, measured: [(Extent, Extent)]) -> List<Shape> {
-  require outline.block_of.size == measured.size + 1, measured.size >= 1
+fn block_shapes(outline: Outline, measured: Measured<Extent>) -> List<Shape> {
+  require outline.block_of.size == measured.cells.size
   claim result.size == outline.branch.cuts.size + 1
 
-  var shapes = List.filled(outline.branch.cuts.size + 1, measured[0].0.natural)
+  var shapes = List.filled(outline.branch.cuts.size + 1, measured.cells[0].natural)
   for k, cut in outline.branch.cuts {
-    (first, second) = measured[measured.size - 1 - outline.branch.numbers[k]]
+    (first, second) = measured.parts(outline.branch.numbers[k])
     shapes[cut.cell] = first.natural
     shapes[k + 1] = second.natural
   }
