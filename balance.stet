@@ -9,7 +9,7 @@ import ./leeway { Leeway, allowed_cuts, level_to_fill, round_within_limits }
 import ./outline { Outline }
 import ./partition { Direction, Frame, Partition }
 import ./picture { Picture }
-import ./shape { Shape, Space }
+import ./shape { Lane, Shape, Space }
 import ./tree { Cut, Tree }
 
 // The shapes that a block can take at some level.
@@ -36,8 +36,8 @@ fn Reach.short_of(self, limits: Leeway, margin: F64) -> Reach {
   }
 }
 
-fn Reach.heights(self, space: Space) -> (F64, F64) {
-  (above_zero(@widest.span(space)), above_zero(@narrowest.span(space)))
+fn Reach.heights(self, lane: Lane) -> (F64, F64) {
+  (above_zero(@widest.span(lane)), above_zero(@narrowest.span(lane)))
 }
 
 // A block that's narrower than its gutters has a height below 0. This keeps such heights in order,
@@ -171,22 +171,22 @@ fn Plan.space_of(edit self, k: Size) -> (Space, F64) {
   (direction, cell) = (@cuts[k].direction, @cells[@cuts[k].cell])
   width = cell.right - cell.left
   (span, across) = if direction is :vertical { (width, cell.height) } else { (cell.height, width) }
-  (Space { direction, room: span - @gutter, across, gutter: @gutter }, cell.left)
+  (Space { lane: Lane { direction, across, gutter: @gutter }, room: span - @gutter }, cell.left)
 }
 
 // Returns the heights of cut k's two parts, given the least and the most of each block.
 fn Plan.measure(
   edit self,
   k: Size,
-  heights_of: fn(Size, Space) -> (F64, F64),
+  heights_of: fn(Size, Lane) -> (F64, F64),
 ) -> (Heights, Heights) {
   require k < @cuts.size
 
   @find_sides(@cuts.size)
   gutter = @gutter
   for block, edit cell in @cells {
-    space = Space { direction: :horizontal, room: 0.0, across: cell.right - cell.left, gutter }
-    (least, most) = heights_of(block, space)
+    lane = Lane { direction: :horizontal, across: cell.right - cell.left, gutter }
+    (least, most) = heights_of(block, lane)
     cell.heights = Heights { least, most }
   }
 
@@ -203,7 +203,7 @@ fn Plan.measure(
 fn Plan.fill(edit self, k: Size, reaches: [Reach]) -> F64 {
   require k < @cuts.size, reaches.size == @cells.size
 
-  (first, second) = @measure(k, (block, space) => reaches[block].heights(space))
+  (first, second) = @measure(k, (block, lane) => reaches[block].heights(lane))
   first.joined(second, @cuts[k].direction, @gutter).fill(@cells[@cuts[k].cell].height)
 }
 
@@ -243,24 +243,24 @@ fn Plan.fairest_span(edit self, k: Size, natural: [Shape], limits: Limits?) -> F
   if @cuts[k].on_spine { return @cells[k + 1].x - left }
 
   uncropped = @fill_best(k, natural.map(shape => Reach.of(shape, 1.0)))
-  half_pixel = 0.5 / max(space.room, space.across)
+  half_pixel = 0.5 / max(space.room, space.lane.across)
   level = level_to_fill(uncropped, half_pixel, 100, level => {
     // An importer's proof needs this.
     invariant @cuts == old @cuts and @cells.size == natural.size
 
-    @fill_best(k, reaches_at(level, natural, limits, space.direction))
+    @fill_best(k, reaches_at(level, natural, limits, space.lane.direction))
   })
 
-  if space.direction is :vertical { return @cells[k + 1].x - left }
+  if space.lane.direction is :vertical { return @cells[k + 1].x - left }
 
   // Facing blocks may need a higher level than the cell does. Then the others have room to spare,
   // and each part goes equally far into its range.
-  (first, second) = @measure(k, (block, at) => Reach.of(natural[block], level).heights(at))
+  (first, second) = @measure(k, (block, lane) => Reach.of(natural[block], level).heights(lane))
   (ours, theirs) = (first.give(), second.give())
   even = first.least + (space.room - first.least - second.least) * ours / (ours + theirs)
 
   reaches = reaches_at(level, natural, limits, :horizontal)
-  (upper, lower) = @measure(k, (block, at) => reaches[block].heights(at))
+  (upper, lower) = @measure(k, (block, lane) => reaches[block].heights(lane))
   (low, high) = allowed_heights(upper, lower, space.room)
   if low <= high { min(max(even, low), high) } else { (low + high) / 2.0 }
 }
@@ -287,7 +287,7 @@ fn Plan.place(edit self, k: Size, span: F64) {
   cut = @cuts[k]
   if cut.direction is :vertical {
     @cells[k + 1].x = left + span
-    @cells[k + 1].height = space.across
+    @cells[k + 1].height = space.lane.across
   } else {
     @cells[k + 1].height = space.room - span
     @cells[cut.cell].height = span
@@ -351,7 +351,7 @@ fn Plan.is_hopeless(edit self, k: Size, blocks: [Leeway]) -> Bool {
     return false
   }
 
-  (first, second) = @measure(k, (block, at) => blocks[block].allowed_spans(at, slack: 0.0))
+  (first, second) = @measure(k, (block, lane) => blocks[block].allowed_spans(lane, slack: 0.0))
   first.joined(second, :horizontal, @gutter).fill(@cells[@cuts[k].cell].height) < 1.0
 }
 
@@ -364,9 +364,9 @@ fn Plan.round(edit self, k: Size, share: F64, blocks: [Leeway]) -> F64 {
   parts = joined_from(@cuts, blocks, k + 1)
   (first, second) = (parts[@cuts[k].cell], parts[k + 1])
   round_within_limits(share, first, second, space, slack => {
-    if space.direction is :vertical { return allowed_cuts(first, second, space, slack) }
+    if space.lane.direction is :vertical { return allowed_cuts(first, second, space, slack) }
 
-    (upper, lower) = @measure(k, (block, at) => blocks[block].allowed_spans(at, slack))
+    (upper, lower) = @measure(k, (block, lane) => blocks[block].allowed_spans(lane, slack))
     allowed_heights(upper, lower, space.room)
   })
 }

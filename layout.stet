@@ -9,7 +9,7 @@ import ./outline { Outline, Root, Subtree, outline_of }
 import ./partition { Frame, Gutter, GutterWidth, Length, Partition, Rect }
 import ./picture { Picture, Placing, Tile, tile_for }
 import ./score { score_tiles }
-import ./shape { Extent, Shape, Space, share_evenly }
+import ./shape { Extent, Lane, Shape, Space, share_evenly }
 import ./tree { Cut, Measured, Tree, between_pages, is_on_left, needed_span }
 
 pub data Layout {
@@ -267,18 +267,12 @@ fn make_cuts(
     if least > most { return none }
 
     across = cell.span(cut.direction.turned())
-    space = Space {
-      direction: cut.direction,
-      room: F64(room),
-      across: F64(across),
-      gutter: F64(frame.gutter),
-    }
-
+    lane = Lane { direction: cut.direction, across: F64(across), gutter: F64(frame.gutter) }
     span = if cut.on_spine and spine is some(x) {
       if not (least <= x - cell.x <= most) { return none }
       x - cell.x
     } else {
-      place(k, space).to_int_clamped(least, most)
+      place(k, Space { lane, room: F64(room) }).to_int_clamped(least, most)
     }
 
     parts.cut(cut.cell, cut.direction, span)

@@ -5,7 +5,7 @@
 
 import ./partition { Direction, Frame }
 import ./picture { Percent, Picture }
-import ./shape { Shape, Space, share_evenly, too_long }
+import ./shape { Lane, Shape, Space, share_evenly, too_long }
 import ./tree { Measured, Tree }
 
 type Step = Int where 1 <= it <= too_long
@@ -188,14 +188,8 @@ pub fn level_to_fill(
 
 // False if the subtree can't have the frame's shape within its limits, wherever its cuts go.
 pub fn Leeway.can_fill(self, frame: Frame) -> Bool {
-  space = Space {
-    direction: :vertical,
-    room: 0.0,
-    across: F64(frame.height),
-    gutter: F64(frame.gutter),
-  }
-
-  (least, most) = @allowed_spans(space, slack: 0.0)
+  lane = Lane { direction: :vertical, across: F64(frame.height), gutter: F64(frame.gutter) }
+  (least, most) = @allowed_spans(lane, slack: 0.0)
   least <= F64(frame.width) <= most
 }
 
@@ -205,9 +199,9 @@ fn Leeway.step(self, direction: Direction) -> Step {
 
 // Returns the fewest and the most whole pixels that the subtree can span within its crop limits, if
 // each of its own cuts may be off by `slack` pixels.
-pub fn Leeway.allowed_spans(self, space: Space, slack: F64) -> (F64, F64) {
-  (narrow, wide) = (@narrowest.span(space, slack), @widest.span(space, -slack))
-  var (shortest, longest) = if space.direction is :vertical {
+pub fn Leeway.allowed_spans(self, lane: Lane, slack: F64) -> (F64, F64) {
+  (narrow, wide) = (@narrowest.span(lane, slack), @widest.span(lane, -slack))
+  var (shortest, longest) = if lane.direction is :vertical {
     (narrow, wide)
   } else {
     (wide, narrow)
@@ -226,8 +220,8 @@ pub fn Leeway.allowed_spans(self, space: Space, slack: F64) -> (F64, F64) {
 
 // Returns the fewest and the most pixels that the limits of both parts allow the first.
 pub fn allowed_cuts(first: Leeway, second: Leeway, space: Space, slack: F64) -> (F64, F64) {
-  (first_least, first_most) = first.allowed_spans(space, slack)
-  (second_least, second_most) = second.allowed_spans(space, slack)
+  (first_least, first_most) = first.allowed_spans(space.lane, slack)
+  (second_least, second_most) = second.allowed_spans(space.lane, slack)
   (max(first_least, space.room - second_most), min(first_most, space.room - second_least))
 }
 
@@ -257,7 +251,7 @@ pub fn round_within_limits(
   // A part whose pictures were all at their limits would leave its own cuts no room to round.
   (low, high) = allowed_with(1.0)
   safest = if low <= high { min(max(nearest, low), high) } else { ((low + high) / 2.0).round() }
-  (first_step, second_step) = (first.step(space.direction), second.step(space.direction))
+  (first_step, second_step) = (first.step(space.lane.direction), second.step(space.lane.direction))
   if low <= high and first_step == 1 and second_step == 1 { return safest }
 
   (least, most) = allowed_with(0.0)

@@ -8,23 +8,27 @@ import ./partition { Direction, Frame, GutterWidth }
 // are means over the subtree, and so may be fractions.
 pub data Shape { aspect: F64, gutters_across: F64 = 0.0, gutters_down: F64 = 0.0 }
 
-// What a cut divides. It's `across` pixels long, and its two parts share `room` beside the gutter.
-pub data Space { direction: Direction, room: F64, across: F64, gutter: F64 }
+// Part of a frame that cuts in this direction divide. They're `across` pixels long, and the side
+// that they divide may have any length.
+pub data Lane { direction: Direction, across: F64, gutter: F64 }
+
+// What one cut divides: a stretch of a lane, in which two parts share `room` beside the gutter.
+pub data Space { lane: Lane, room: F64 }
 
 // Returns the length of the side that the cut divides, if the shape is as long as the cut. Each of
 // the shape's own cuts makes it `slack` pixels wider, or that much less tall.
-pub fn Shape.span(self, space: Space, slack: F64 = 0.0) -> F64 {
-  (pictures, gutters) = @span_parts(space, slack)
+pub fn Shape.span(self, lane: Lane, slack: F64 = 0.0) -> F64 {
+  (pictures, gutters) = @span_parts(lane, slack)
   pictures + gutters
 }
 
 // Returns how much of that span goes to pictures, and how much to gutters.
-fn Shape.span_parts(self, space: Space, slack: F64 = 0.0) -> (F64, F64) {
-  fixed_width = @gutters_across * (space.gutter + slack)
-  fixed_height = @gutters_down * (space.gutter - slack)
-  match space.direction {
-    :vertical => (@aspect * (space.across - fixed_height), fixed_width)
-    :horizontal => ((space.across - fixed_width) / @aspect, fixed_height)
+fn Shape.span_parts(self, lane: Lane, slack: F64 = 0.0) -> (F64, F64) {
+  fixed_width = @gutters_across * (lane.gutter + slack)
+  fixed_height = @gutters_down * (lane.gutter - slack)
+  match lane.direction {
+    :vertical => (@aspect * (lane.across - fixed_height), fixed_width)
+    :horizontal => ((lane.across - fixed_width) / @aspect, fixed_height)
   }
 }
 
@@ -56,8 +60,8 @@ pub fn Shape.factor_to_fill(self, frame: Frame) -> F64 {
 // Returns the first part's share of the room, which may be a fraction. Where the two shapes don't
 // fit the space, all their pictures lose the same share.
 pub fn share_evenly(first: Shape, second: Shape, space: Space) -> F64 {
-  (first_pictures, first_gutters) = first.span_parts(space)
-  (second_pictures, second_gutters) = second.span_parts(space)
+  (first_pictures, first_gutters) = first.span_parts(space.lane)
+  (second_pictures, second_gutters) = second.span_parts(space.lane)
   share = first_pictures / (first_pictures + second_pictures)
   first_gutters + share * (space.room - first_gutters - second_gutters)
 }
