@@ -124,7 +124,8 @@ data Cell {
   heights: Heights = Heights { least: 0.0, most: 0.0 },
 }
 
-// An outline whose cuts are placed one by one, from the first.
+// An outline whose cuts are placed one by one, from the first. Only `place` moves a cut. The other
+// methods edit a plan just to use its cells' sides and heights as scratch space.
 type Plan { cuts: List<Cut>, cells: List<Cell>, width: F64, gutter: F64 }
   claim @cells.size == @cuts.size + 1 and every k, cut in @cuts { cut.cell <= k }
   claim every method { @cuts == old @cuts }
@@ -207,13 +208,23 @@ fn Plan.fill(edit self, k: Size, reaches: [Reach]) -> F64 {
   first.joined(second, @cuts[k].direction, @gutter).fill(@cells[@cuts[k].cell].height)
 }
 
-// Moves a vertical cut to where the fill is best, and returns that fill. This is a golden-section
-// search, which starts from where the cut is so that it can't end anywhere worse.
-fn Plan.slide(edit self, k: Size, reaches: [Reach]) -> F64 {
+// Returns what that fill would be if vertical cut k were at x.
+fn Plan.fill_at(edit self, k: Size, x: F64, reaches: [Reach]) -> F64 {
+  require k < @cuts.size, reaches.size == @cells.size
+
+  actual = replace(edit @cells[k + 1].x, x)
+  fill = @fill(k, reaches)
+  @cells[k + 1].x = actual
+  fill
+}
+
+// Returns the x at which vertical cut k would give the best fill, and that fill. This is a
+// golden-section search, which can't end anywhere worse than `start`.
+fn Plan.best_x(edit self, k: Size, start: F64, reaches: [Reach]) -> (F64, F64) {
   require k < @cuts.size, reaches.size == @cells.size
 
   (space, left) = @space_of(k)
-  var best = @cells[k + 1].x, best_fill = @fill(k, reaches)
+  var best = start, best_fill = @fill_at(k, start, reaches)
 
   // The nearer the blocks are to filling the cell, the less far the cut can have to go.
   far = (1.0 - best_fill).abs() * space.room
@@ -222,15 +233,13 @@ fn Plan.slide(edit self, k: Size, reaches: [Reach]) -> F64 {
     if high - low < 1.0 { break }
 
     tried = best + 0.382 * (if high - best > best - low { high - best } else { low - best })
-    @cells[k + 1].x = tried
-    fill = @fill(k, reaches)
+    fill = @fill_at(k, tried, reaches)
     (better, worse) = if fill > best_fill { (tried, best) } else { (best, tried) }
     if worse < better { low = worse } else { high = worse }
     (best, best_fill) = (better, max(fill, best_fill))
   }
 
-  @cells[k + 1].x = best
-  best_fill
+  (best, best_fill)
 }
 
 // Returns the span for cut k's first part that keeps the level lowest. `natural` has each block's
@@ -239,19 +248,45 @@ fn Plan.fairest_span(edit self, k: Size, natural: [Shape], limits: Limits?) -> F
   require k < @cuts.size, natural.size == @cells.size
   proved require if limits is some(given) { given.blocks.size == natural.size }
 
-  (space, left) = @space_of(k)
-  if @cuts[k].on_spine { return @cells[k + 1].x - left }
+  if @cuts[k].direction is :horizontal { return @fairest_height(k, natural, limits) }
 
-  uncropped = @fill_best(k, natural.map(shape => Reach.of(shape, 1.0)))
-  half_pixel = 0.5 / max(space.room, space.lane.across)
-  level = level_to_fill(uncropped, half_pixel, 100, level => {
+  (_, left) = @space_of(k)
+  x = if @cuts[k].on_spine { @cells[k + 1].x } else { @fairest_x(k, natural, limits) }
+  x - left
+}
+
+// Returns where vertical cut k keeps the level lowest.
+fn Plan.fairest_x(edit self, k: Size, natural: [Shape], limits: Limits?) -> F64 {
+  require k < @cuts.size, natural.size == @cells.size
+  proved require if limits is some(given) { given.blocks.size == natural.size }
+
+  (space, _) = @space_of(k)
+  var x = @cells[k + 1].x
+  _ = lowest_level(space, natural, limits, reaches => {
     // An importer's proof needs this.
     invariant @cuts == old @cuts and @cells.size == natural.size
 
-    @fill_best(k, reaches_at(level, natural, limits, space.lane.direction))
+    // The search at each level starts from where the last one ended.
+    (best, fill) = @best_x(k, x, reaches)
+    x = best
+    fill
   })
 
-  if space.lane.direction is :vertical { return @cells[k + 1].x - left }
+  x
+}
+
+// Returns the height above horizontal cut k that keeps the level lowest.
+fn Plan.fairest_height(edit self, k: Size, natural: [Shape], limits: Limits?) -> F64 {
+  require k < @cuts.size, natural.size == @cells.size
+  proved require if limits is some(given) { given.blocks.size == natural.size }
+
+  (space, _) = @space_of(k)
+  level = lowest_level(space, natural, limits, reaches => {
+    // An importer's proof needs this.
+    invariant @cuts == old @cuts and @cells.size == natural.size
+
+    @fill(k, reaches)
+  })
 
   // Facing blocks may need a higher level than the cell does. Then the others have room to spare,
   // and each part goes equally far into its range.
@@ -265,10 +300,21 @@ fn Plan.fairest_span(edit self, k: Size, natural: [Shape], limits: Limits?) -> F
   if low <= high { min(max(even, low), high) } else { (low + high) / 2.0 }
 }
 
-fn Plan.fill_best(edit self, k: Size, reaches: [Reach]) -> F64 {
-  proved require k < @cuts.size and reaches.size == @cells.size
+// Returns the lowest level at which the blocks can fill the space. `fill_with` says how nearly they
+// do, given what each can take.
+fn lowest_level(
+  space: Space,
+  natural: [Shape],
+  limits: Limits?,
+  fill_with: fn([Reach]) -> F64,
+) -> F64 {
+  proved require if limits is some(given) { given.blocks.size == natural.size }
 
-  if @cuts[k].direction is :vertical { @slide(k, reaches) } else { @fill(k, reaches) }
+  uncropped = fill_with(natural.map(shape => Reach.of(shape, 1.0)))
+  half_pixel = 0.5 / max(space.room, space.lane.across)
+  level_to_fill(uncropped, half_pixel, 100, level => {
+    fill_with(reaches_at(level, natural, limits, space.lane.direction))
+  })
 }
 
 // Returns the size of the range. It's never quite 0, so that two can share by it.
