@@ -5,12 +5,13 @@ part spread, fifth, recut, proofs/course, proofs/even
 import ./balance { balance_evenly, balance_within_limits }
 import ./fold
 import ./leeway { can_shift_cropping, measure_leeway, place_cut }
+import ./measured { Measured }
 import ./outline { Outline, Root, Subtree, outline_of }
 import ./partition { Frame, Gutter, GutterWidth, Length, Partition, Rect }
 import ./picture { Picture, Placing, Tile, tile_for }
 import ./score { score_tiles }
 import ./shape { Extent, Lane, Shape, Space, share_evenly }
-import ./tree { Cut, Measured, Tree, between_pages, is_on_left, needed_span }
+import ./tree { Cut, Tree, between_pages, is_on_left, needed_span }
 
 pub data Layout {
   // One tile for each picture, in the order that the pictures were given.
@@ -93,11 +94,19 @@ spec fn measures(extent: Extent, tree: Tree, next: Int, cell: Int, gutter: Int) 
       == min(needed_span(tree.cuts, next, cell, :horizontal, gutter), shape.too_long)
 }
 
+// True if the cuts from number `next` on have been joined, and their parts' extents are right.
+spec fn measures_cuts_from(next: Int, measured: Measured<Extent>, tree: Tree, gutter: Int) -> Bool {
+  measured.cells.size == tree.cell_of.size
+    and measured.cuts_left() == next
+    and every k in next..tree.cuts.size {
+      (first, second) = measured.parts(k)
+      measures(first, tree, k + 1, tree.cuts[k].cell, gutter)
+        and measures(second, tree, k + 1, k + 1, gutter)
+    }
+}
+
 spec fn measures_every_cut(measured: Measured<Extent>, tree: Tree, gutter: Int) -> Bool {
-  measured.firsts.size == tree.cuts.size and every k, cut in tree.cuts {
-    measures(measured.firsts[k], tree, k + 1, cut.cell, gutter)
-      and measures(measured.cells[k + 1], tree, k + 1, k + 1, gutter)
-  }
+  measures_cuts_from(0, measured, tree, gutter)
 }
 
 // Goes up the tree, and returns the extent of every subtree.
@@ -115,21 +124,15 @@ fn measure_parts(tree: Tree, aspects: [F64], gutter: GutterWidth) -> Measured<Ex
     extents[cell] = Extent.of(aspects[i])
   }
 
-  // This only sizes the list, whose items are set from the last to the first.
-  var firsts = copy extents[1..]
+  var measured = Measured.new(extents)
   for k, cut in reverse tree.cuts {
-    invariant extents.size == aspects.size and firsts.size == tree.cuts.size
-    invariant every cell in 0..k + 1 { measures(extents[cell], tree, k, cell, gutter) }
-    invariant every later in k..tree.cuts.size {
-      measures(firsts[later], tree, later + 1, tree.cuts[later].cell, gutter)
-        and measures(extents[later + 1], tree, later + 1, later + 1, gutter)
-    }
+    invariant measures_cuts_from(k, measured, tree, gutter)
+    invariant every cell in 0..k + 1 { measures(measured.cells[cell], tree, k, cell, gutter) }
 
-    firsts[k] = extents[cut.cell]
-    extents[cut.cell] = extents[cut.cell].joined(extents[k + 1], cut.direction, gutter)
+    measured.join(k, cut, (first, second) => first.joined(second, cut.direction, gutter))
   }
 
-  Measured { firsts, cells: extents }
+  measured
 }
 
 // True of what comes of making a tree's cuts, wherever they're put. A tree that fits is never
@@ -193,7 +196,7 @@ fn shift_cropping(
 
   if tree.cuts.is_empty() { return none }
 
-  factor = measured.cells[0].natural.factor_to_fill(frame)
+  factor = measured.whole().natural.factor_to_fill(frame)
   if not can_shift_cropping(pictures, factor) { return none }
 
   leeways = measure_leeway(tree, pictures, frame, factor)
@@ -214,7 +217,7 @@ fn cut_evenly(tree: Tree, measured: Measured<Extent>, frame: Frame) -> Partition
 }
 
 fn even_span(measured: Measured<Extent>, k: Size, space: Space) -> F64 {
-  require k < measured.firsts.size
+  require measured.cuts_left() == 0, k + 1 < measured.cells.size
 
   (first, second) = measured.parts(k)
   share_evenly(first.natural, second.natural, space).round()

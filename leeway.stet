@@ -3,10 +3,11 @@
 //
 // To crop a picture by a factor is to give it a tile with that many times its aspect ratio.
 
+import ./measured { Measured }
 import ./partition { Direction, Frame }
 import ./picture { Percent, Picture }
 import ./shape { Lane, Shape, Space, share_evenly, too_long }
-import ./tree { Measured, Tree }
+import ./tree { Tree }
 
 type Step = Int where 1 <= it <= too_long
 
@@ -109,7 +110,7 @@ pub fn measure_leeway(
   even: F64,
 ) -> Measured<Leeway> {
   require pictures.size == tree.cell_of.size
-  claim result.firsts.size == tree.cuts.size
+  claim result.cuts_left() == 0 and result.cells.size == pictures.size
 
   var cells = List.filled(pictures.size, Leeway.of(pictures[0])), loosest: Percent = 0
   for i, cell in tree.cell_of {
@@ -120,14 +121,14 @@ pub fn measure_leeway(
   factor = common_factor(tree, cells, frame, even, loosest)
   for edit cell in cells { cell.target = cell.cropped_by(factor) }
 
-  // This only sizes the list, whose items are set from the last to the first.
-  var firsts = copy cells[1..]
+  var measured = Measured.new(cells)
   for k, cut in reverse tree.cuts {
-    firsts[k] = cells[cut.cell]
-    cells[cut.cell] = cells[cut.cell].joined(cells[k + 1], cut.direction)
+    invariant measured.cuts_left() == k and measured.cells.size == pictures.size
+
+    measured.join(k, cut, (first, second) => first.joined(second, cut.direction))
   }
 
-  Measured { firsts, cells }
+  measured
 }
 
 // Returns the whole tree's shape, once the picture in each cell is cropped by the factor.

@@ -201,9 +201,10 @@ fn strained_blocks(
 // Returns each block's natural shape.
 fn block_shapes(outline: Outline, measured: Measured<Extent>) -> List<Shape> {
   require outline.block_of.size == measured.cells.size
+  proved require measured.cuts_left() == 0
   claim result.size == outline.branch.cuts.size + 1
 
-  var shapes = List.filled(outline.branch.cuts.size + 1, measured.cells[0].natural)
+  var shapes = List.filled(outline.branch.cuts.size + 1, measured.whole().natural)
   for k, cut in outline.branch.cuts {
     (first, second) = measured.parts(outline.branch.numbers[k])
     shapes[cut.cell] = first.natural

@@ -28,23 +28,6 @@ pub type Tree {
   claim is_permutation(@cell_of, range_list(0, @cell_of.size))
   claim every k, cut in @cuts { cut.cell <= k }
 
-// Something that's been worked out for every subtree, by going up the tree.
-pub data Measured<T: Plain> {
-  // Of each cut's first part.
-  firsts: List<T>,
-
-  // Of each cell as it's first made. So cell 0 is the whole tree, and cell k + 1 is cut k's second
-  // part.
-  cells: List<T>,
-} where cells.size == firsts.size + 1
-
-// Returns the first and the second part of cut k.
-pub inline fn Measured.parts(self, k: Size) -> (T, T) {
-  require k < @firsts.size
-
-  (@firsts[k], @cells[k + 1])
-}
-
 // The fewest pixels that a cell needs on the side that a cut in this direction divides, for the
 // cuts from number `next` on to leave a pixel in every part.
 pub spec fn needed_span(
