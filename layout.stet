@@ -80,9 +80,9 @@ pub fn lay_out(tree: Tree, pictures: [Picture], frame: Frame) -> Layout? {
 
 fn tiles_of(parts: Partition, tree: Tree, pictures: [Picture]) -> List<Tile> {
   require parts.cells.size == tree.cell_of.size, pictures.size == tree.cell_of.size
+  claim result.map(tile => tile.rect) == parts.cells_in(tree.cell_of)
 
-  rects = parts.cells_in(tree.cell_of)
-  List.filled_by(rects.size, i => tile_for(pictures[i], rects[i]))
+  List.filled_by(pictures.size, i => tile_for(pictures[i], parts.cells[tree.cell_of[i]]))
 }
 
 // True if the extent has the least spans of a cell that still awaits the cuts from number `next`

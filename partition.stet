@@ -231,7 +231,7 @@ pub fn Partition.right_edge(self, k: Size) -> Int {
   edge
 }
 
-// Returns the cells in another order, which names each of them once.
+// Returns the cells in another order, which names each of them once. It's for claims.
 pub fn Partition.cells_in(self, order: [Size]) -> List<Rect> {
   proved require is_permutation(order, range_list(0, @cells.size))
   claim result.size == order.size and every i, cell in order { result[i] == @cells[cell] }
