@@ -97,11 +97,10 @@ spec fn measures(extent: Extent, tree: Tree, next: Int, cell: Int, gutter: Int) 
 // True if the cuts from number `next` on have been joined, and their parts' extents are right.
 spec fn measures_cuts_from(next: Int, measured: Measured<Extent>, tree: Tree, gutter: Int) -> Bool {
   measured.cells.size == tree.cell_of.size
-    and measured.cuts_left() == next
+    and measured.is_joined_from(next)
     and every k in next..tree.cuts.size {
-      (first, second) = measured.parts(k)
-      measures(first, tree, k + 1, tree.cuts[k].cell, gutter)
-        and measures(second, tree, k + 1, k + 1, gutter)
+      measures(measured.first_part(k), tree, k + 1, tree.cuts[k].cell, gutter)
+        and measures(measured.cells[k + 1], tree, k + 1, k + 1, gutter)
     }
 }
 
@@ -217,7 +216,7 @@ fn cut_evenly(tree: Tree, measured: Measured<Extent>, frame: Frame) -> Partition
 }
 
 fn even_span(measured: Measured<Extent>, k: Size, space: Space) -> F64 {
-  require measured.cuts_left() == 0, k + 1 < measured.cells.size
+  require measured.is_complete(), k + 1 < measured.cells.size
 
   (first, second) = measured.parts(k)
   share_evenly(first.natural, second.natural, space).round()

@@ -110,7 +110,7 @@ pub fn measure_leeway(
   even: F64,
 ) -> Measured<Leeway> {
   require pictures.size == tree.cell_of.size
-  claim result.cuts_left() == 0 and result.cells.size == pictures.size
+  claim result.is_joined_from(0) and result.cells.size == pictures.size
 
   var cells = List.filled(pictures.size, Leeway.of(pictures[0])), loosest: Percent = 0
   for i, cell in tree.cell_of {
@@ -123,7 +123,7 @@ pub fn measure_leeway(
 
   var measured = Measured.new(cells)
   for k, cut in reverse tree.cuts {
-    invariant measured.cuts_left() == k and measured.cells.size == pictures.size
+    invariant measured.is_joined_from(k) and measured.cells.size == pictures.size
 
     measured.join(k, cut, (first, second) => first.joined(second, cut.direction))
   }

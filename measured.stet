@@ -13,6 +13,17 @@ pub type Measured<T: Plain> {
 }
   claim @firsts.size < @cells.size
 
+// True if the cuts from number `next` on have been joined, and no others.
+pub spec fn Measured.is_joined_from(self, next: Int) -> Bool {
+  next + @firsts.size == @cells.size - 1
+}
+
+pub spec fn Measured.first_part(self, k: Int) -> T {
+  require 0 <= @cells.size - 2 - k < @firsts.size
+
+  @firsts[@cells.size - 2 - k]
+}
+
 // Takes what's known of the picture in each cell.
 pub inline fn Measured.new(take cells: List<T>) -> Measured<T> {
   require not cells.is_empty()
@@ -22,26 +33,27 @@ pub inline fn Measured.new(take cells: List<T>) -> Measured<T> {
   Measured { cells, firsts }
 }
 
-// Returns the number of cuts that are still to be joined. They're the tree's first ones.
-pub inline fn Measured.cuts_left(self) -> Size { @cells.size - 1 - @firsts.size }
-
-// Joins the two parts of cut k, which is the last of those that are left.
+// Joins the two parts of cut k, which is the last that hasn't been joined.
 pub inline fn Measured.join(edit self, k: Size, cut: Cut, joined: pure fn(T, T) -> T) {
-  proved require k + 1 == @cuts_left() and cut.cell <= k
+  proved require @is_joined_from(k + 1) and cut.cell <= k
 
   @firsts.push(@cells[cut.cell])
   @cells[cut.cell] = joined(@cells[cut.cell], @cells[k + 1])
 }
 
-// Returns the first and the second part of a cut that's been joined.
+// True once every cut has been joined.
+pub inline fn Measured.is_complete(self) -> Bool { @firsts.size == @cells.size - 1 }
+
+// Returns the first and the second part of cut k.
 pub inline fn Measured.parts(self, k: Size) -> (T, T) {
-  require @cuts_left() <= k < @cells.size - 1
+  require @is_complete(), k + 1 < @cells.size
+  claim identical(result, (@first_part(k), @cells[k + 1]))
 
   (@firsts[@cells.size - 2 - k], @cells[k + 1])
 }
 
 pub inline fn Measured.whole(self) -> T {
-  proved require @cuts_left() == 0
+  require @is_complete()
 
   @cells[0]
 }

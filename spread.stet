@@ -200,8 +200,7 @@ fn strained_blocks(
 
 // Returns each block's natural shape.
 fn block_shapes(outline: Outline, measured: Measured<Extent>) -> List<Shape> {
-  require outline.block_of.size == measured.cells.size
-  proved require measured.cuts_left() == 0
+  require outline.block_of.size == measured.cells.size, measured.is_complete()
   claim result.size == outline.branch.cuts.size + 1
 
   var shapes = List.filled(outline.branch.cuts.size + 1, measured.whole().natural)
