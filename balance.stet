@@ -86,6 +86,8 @@ type Limits {
   claim @outline.is_of(@tree) and @cells.size == @tree.cell_of.size
   claim @frames.size == @blocks.size == @outline.branch.cuts.size + 1
 
+fn uncropped(natural: [Shape]) -> List<Reach> { natural.map(shape => Reach.of(shape, 1.0)) }
+
 // Returns what each block can take at this level, for placing a cut in this direction.
 fn reaches_at(level: F64, natural: [Shape], limits: Limits?, direction: Direction) -> List<Reach> {
   proved require if limits is some(given) { given.blocks.size == natural.size }
@@ -202,7 +204,7 @@ fn Plan.measure(
 
 // Returns how nearly the blocks beneath cut k can fill its cell.
 fn Plan.fill(edit self, k: Size, reaches: [Reach]) -> F64 {
-  require k < @cuts.size, reaches.size == @cells.size
+  proved require k < @cuts.size and reaches.size == @cells.size
 
   (first, second) = @measure(k, (block, lane) => reaches[block].heights(lane))
   first.joined(second, @cuts[k].direction, @gutter).fill(@cells[@cuts[k].cell].height)
@@ -210,7 +212,7 @@ fn Plan.fill(edit self, k: Size, reaches: [Reach]) -> F64 {
 
 // Returns what that fill would be if vertical cut k were at x.
 fn Plan.fill_at(edit self, k: Size, x: F64, reaches: [Reach]) -> F64 {
-  require k < @cuts.size, reaches.size == @cells.size
+  proved require k < @cuts.size and reaches.size == @cells.size
 
   actual = replace(edit @cells[k + 1].x, x)
   fill = @fill(k, reaches)
@@ -221,7 +223,7 @@ fn Plan.fill_at(edit self, k: Size, x: F64, reaches: [Reach]) -> F64 {
 // Returns the x at which vertical cut k would give the best fill, and that fill. This is a
 // golden-section search, which can't end anywhere worse than `start`.
 fn Plan.best_x(edit self, k: Size, start: F64, reaches: [Reach]) -> (F64, F64) {
-  require k < @cuts.size, reaches.size == @cells.size
+  proved require k < @cuts.size and reaches.size == @cells.size
 
   (space, left) = @space_of(k)
   var best = start, best_fill = @fill_at(k, start, reaches)
@@ -261,14 +263,13 @@ fn Plan.fairest_x(edit self, k: Size, natural: [Shape], limits: Limits?) -> F64 
   proved require if limits is some(given) { given.blocks.size == natural.size }
 
   (space, _) = @space_of(k)
-  var x = @cells[k + 1].x
-  _ = lowest_level(space, natural, limits, reaches => {
+  var (x, fill) = @best_x(k, @cells[k + 1].x, uncropped(natural))
+  _ = level_to_fill(fill, tolerance_in(space), 100, level => {
     // An importer's proof needs this.
     invariant @cuts == old @cuts and @cells.size == natural.size
 
     // The search at each level starts from where the last one ended.
-    (best, fill) = @best_x(k, x, reaches)
-    x = best
+    (x, fill) = @best_x(k, x, reaches_at(level, natural, limits, :vertical))
     fill
   })
 
@@ -281,11 +282,12 @@ fn Plan.fairest_height(edit self, k: Size, natural: [Shape], limits: Limits?) ->
   proved require if limits is some(given) { given.blocks.size == natural.size }
 
   (space, _) = @space_of(k)
-  level = lowest_level(space, natural, limits, reaches => {
+  at_first = @fill(k, uncropped(natural))
+  level = level_to_fill(at_first, tolerance_in(space), 100, level => {
     // An importer's proof needs this.
     invariant @cuts == old @cuts and @cells.size == natural.size
 
-    @fill(k, reaches)
+    @fill(k, reaches_at(level, natural, limits, :horizontal))
   })
 
   // Facing blocks may need a higher level than the cell does. Then the others have room to spare,
@@ -300,22 +302,8 @@ fn Plan.fairest_height(edit self, k: Size, natural: [Shape], limits: Limits?) ->
   if low <= high { min(max(even, low), high) } else { (low + high) / 2.0 }
 }
 
-// Returns the lowest level at which the blocks can fill the space. `fill_with` says how nearly they
-// do, given what each can take.
-fn lowest_level(
-  space: Space,
-  natural: [Shape],
-  limits: Limits?,
-  fill_with: fn([Reach]) -> F64,
-) -> F64 {
-  proved require if limits is some(given) { given.blocks.size == natural.size }
-
-  uncropped = fill_with(natural.map(shape => Reach.of(shape, 1.0)))
-  half_pixel = 0.5 / max(space.room, space.lane.across)
-  level_to_fill(uncropped, half_pixel, 100, level => {
-    fill_with(reaches_at(level, natural, limits, space.lane.direction))
-  })
-}
+// Returns how near to 1 a fill has to be, for the cut to be within half a pixel of its place.
+fn tolerance_in(space: Space) -> F64 { 0.5 / max(space.room, space.lane.across) }
 
 // Returns the size of the range. It's never quite 0, so that two can share by it.
 fn Heights.give(self) -> F64 { max(@most - @least, 1e-9 * @most) }
