@@ -148,7 +148,7 @@ fn Plan.new(outline: Outline, rough: Partition) -> Plan {
   }
 }
 
-// Sets the sides of each cell, as they are after the first `count` cuts.
+// Sets the sides of the cells that the first `count` cuts leave.
 fn Plan.find_sides(edit self, count: Size) {
   require count <= @cuts.size
 

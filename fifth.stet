@@ -1,4 +1,5 @@
-// Moves cuts for the pictures that may cross the fold, but would lie over it without their fifths.
+// Moves cuts for the pictures that may cross the fold, but would lie over it, or reach into the
+// spine, without their fifths.
 //
 // The cut that moves is the last vertical one on the way down to the picture. The picture reaches
 // right across its side of that cut, so its other edge stays where it is.
@@ -8,8 +9,9 @@ part of layout
 // A vertical cut, and where its gutter has to begin.
 data Move { cut: Size, x: Length }
 
-// Moves those cuts, and cuts each of their sides as a frame of its own. Returns none if there's no
-// move to make, or the limits or the room don't allow one. A picture may still be out of place.
+// Moves a cut for each picture that lacks its fifth, and cuts each side of it as a frame of its
+// own. Returns none if there's no move to make, or the limits or the room don't allow one. The
+// caller has to check whether any picture is still out of place.
 fn make_up_fifths(tree: Tree, pictures: [Picture], parts: Partition, at: Length) -> Partition? {
   require pictures.size == tree.cell_of.size, parts.cells.size == pictures.size
   claim if result is some(moved) {

@@ -23,9 +23,9 @@ pub data Layout {
 }
 
 // True if the tiles and gutters cover the frame exactly, with one gutter between neighbors and an
-// unstretched picture in each tile, the pictures are kept out of any fold, and the score's sign
-// says whether the crop limits are kept. The crops and the score follow from the rectangles alone,
-// so a swap that's undone comes to the same ones.
+// unstretched picture in each tile, each picture lies where its placing allows, and the score's
+// sign says whether the crop limits are kept. The crops and the score follow from the rectangles
+// alone, so a swap that's undone comes to the same ones.
 pub spec fn Layout.is_sound(self, pictures: [Picture], frame: Frame) -> Bool {
   rects = @tiles.map(tile => tile.rect)
   @tiles.size == pictures.size
@@ -234,7 +234,8 @@ fn keeps_limits(parts: Partition, tree: Tree, pictures: [Picture]) -> Bool {
 }
 
 // Goes down the tree, and makes each cut where `place` would have it, so long as that leaves every
-// picture a pixel. `place` is given the cut's number, and isn't asked about a cut on the spine.
+// picture a pixel. `place` is given the cut's number. If the frame has two pages, a cut on the
+// spine goes there instead.
 fn make_cuts(
   tree: Tree,
   measured: Measured<Extent>,

@@ -101,8 +101,8 @@ pub fn can_shift_cropping(pictures: [Picture], even: F64) -> Bool {
     or pictures.any(picture => picture.max_crop_percent != limit)
 }
 
-// Goes up the tree, and returns the leeway of every subtree. `even` is the factor that
-// would crop the pictures evenly.
+// Goes up the tree, and returns the leeway of every subtree. `even` is the factor that would crop
+// the pictures evenly.
 pub fn measure_leeway(
   tree: Tree,
   pictures: [Picture],

@@ -1,5 +1,6 @@
 // Takes a spread's tree apart. Its outline is the cuts on the spine and those that lead to them.
-// The outline divides the frame into blocks, and each block is cut as a frame of its own.
+// The outline divides the frame into blocks, and each block is cut as a frame of its own. Any
+// subtree can be lifted out to be cut in that way.
 
 import ./partition { Direction, Frame, Partition }
 import ./picture { Picture, Placing }

@@ -9,7 +9,8 @@ pub type Percent = Int where 0 <= it <= 100
 // Where a picture may go in a spread. One that may cross the fold may also lie on either page.
 pub type Placing = either_page | left_page | right_page | may_cross
 
-// The width and height give proportions, so 3 by 2 means the same as 6000 by 4000.
+// A search only goes by the proportions, so 3 by 2 gets the same rectangles as 6000 by 4000. But a
+// crop is in the picture's own numbers, so a swap has to be given the ones that the search had.
 pub data Picture {
   width: Length,
   height: Length,

@@ -30,8 +30,8 @@ pub proof fn more_budget_never_worsens_the_best_score(
   }
 }
 
-// Each unit of budget tries one more layout. If that's acceptable it's offered, and so are all that
-// were offered before, unless one as good is like it or there are `count` as good.
+// Each unit of budget tries one more tree. If that has an acceptable layout it's offered, and so
+// are all that were offered before, unless one as good is like it or there are `count` as good.
 pub proof fn no_layout_is_left_out_without_a_reason(
   pictures: [Picture],
   frame: Frame,

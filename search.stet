@@ -47,8 +47,8 @@ pub fn Search.new(pictures: [Picture], frame: Frame, seed: Int, count: Count) ->
   Search { pictures, frame, shortlist: Shortlist(frame, capacity, layout), walk, waiting }
 }
 
-// Returns the layout that the next step will try, or none if its tree doesn't fit. It's for claims
-// and tests.
+// Returns the layout that the next step will try, or none if its tree doesn't fit the frame or the
+// fold turns it down. It's for claims and tests.
 pub fn Search.next_layout(self) -> Layout? {
   claim never panics
   claim terminates

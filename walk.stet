@@ -65,7 +65,8 @@ pub fn Walk.propose(edit self, pictures: [Picture], frame: Frame) -> Tree {
 
 fn Walk.wants_crossing(self) -> Bool { @is_crossing and @missed_sketches < crossing_tries }
 
-// Takes the proposed tree and its score, which is none if it didn't fit the frame.
+// Takes the proposed tree and its score. That's none if the tree has no layout, because it didn't
+// fit the frame or the fold turned it down.
 pub fn Walk.advance(edit self, take tree: Tree, score: Int?) {
   claim @tree == old tree or @tree == old @tree
 

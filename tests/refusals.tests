@@ -53,7 +53,7 @@ test "a spread's refusals say what's wrong" {
     == "the pages have room for only 4 on the left and 10 on the right"
 }
 
-// Follows the ticket's words, and tries every way to divide the pictures.
+// Follows README.md's rules for refusals, and tries every way to divide the pictures.
 fn expected_refusal(placings: [Placing], frame: Frame, fold: Int) -> Problem? {
   if placings.is_empty() { return :no_pictures }
 
