@@ -257,8 +257,10 @@ fn make_cuts(
 
     (first, second) = measured.parts(k)
 
-    // These keep the proof short enough for an importer, who doesn't get proofs/found/.
+    // This keeps the proof short enough for an importer, who doesn't get proofs/found/.
     prove measures(first, tree, k + 1, cut.cell, frame.gutter)
+
+    // The same holds of the part beyond the cut.
     prove measures(second, tree, k + 1, k + 1, frame.gutter)
 
     cell = parts.cells[cut.cell]
@@ -266,6 +268,8 @@ fn make_cuts(
     least = first.min_span(cut.direction)
     most = room - second.min_span(cut.direction)
     spec before = parts
+
+    // So a tree that fits never gives up here.
     proof a_cut_has_room(before, tree, k, first, second)
     if least > most { return none }
 

@@ -176,6 +176,7 @@ pub proof fn a_spread_that_can_be_divided_is_answered(
   require 1 <= is_left.count_of(false) <= most_on_right(frame, at)
   claim can_arrange(pictures, frame)
 
+  // This turns the division of the pictures into the counts that `can_arrange` goes by.
   each_page_has_those_that_name_it(is_left, pictures)
   prove has_room_at(pictures, frame, at, is_left.count_of(true))
 }
